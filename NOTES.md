@@ -1,0 +1,15 @@
+# Notes
+
+## Open questions for the owner
+- **Should people sign in?** SPEC.md names engineers and operators, but no accounts. There are none, so anyone who can reach the service can upload and read. Nobody can change or remove an accepted review.
+- **Should mixture that's trapped between valves count?** A recipe can fill a line from the tank, close the tank, and then open that line to the exhaust. That loses a lineful, but no step leaves an open path from the tank or the still, so it's accepted, as SPEC.md's rule says.
+- **In what order do one step's valves move?** Only the state after each step is judged. A step that closes one valve and opens another is safe only if the operator closes first, which README.md tells them to do.
+- **Does a cooldown always begin with every valve closed and the heater off?** The review assumes so. A recipe for a plant that starts otherwise has to set that up in its first step.
+
+## Rules that must always hold
+1. No step of an accepted recipe leaves an open path from the mixture tank or the still to the pump exhaust.
+2. In an accepted recipe, the still heater is off at every step before the one that records condensation as complete.
+3. A recipe that names a valve that isn't in the map is refused, with all of the unknown names.
+4. A step changes only the valves that it mentions.
+5. A rejection names the first unsafe step, and a chain of valves that are really open then. A safe recipe is never rejected.
+6. Only accepted recipes are stored, and operators get the very recipe and valve map that were reviewed, which never change or go missing.
