@@ -1,0 +1,118 @@
+// The plant's volumes, and the valves that join them. Both are numbered from 0, in the file's
+// order.
+import json { Json }
+import ./documents { Malformed, Name }
+
+// These are far beyond any real plant, and bound the work of a review.
+pub const max_volumes = 1_000
+pub const max_valves = 1_000
+
+data MapFile is Json {
+  volumes: List<Name>,
+  mixture_tank: Name,
+  still: Name,
+  pump_exhaust: Name,
+  valves: List<ValveEntry>,
+}
+
+data ValveEntry { name: Name, joins: [Name; 2] }
+
+// When it's open, gas can flow either way between the volumes `a` and `b`.
+pub data Valve { name: Text, a: Size, b: Size }
+
+pub type ValveMap {
+  pub readonly volumes: List<Name>,
+  pub readonly valves: List<Valve>,
+  pub readonly mixture_tank: Size,
+  pub readonly still: Size,
+  pub readonly pump_exhaust: Size,
+  pub readonly valve_numbers: Map<Text, Size>,  // by name
+}
+  claim @mixture_tank < @volumes.size and @still < @volumes.size and @pump_exhaust < @volumes.size
+  claim every valve in @valves { valve.a < @volumes.size and valve.b < @volumes.size }
+  claim every number, valve in @valves { @valve_numbers.get(valve.name) == number }
+  claim every name, number in @valve_numbers {
+    number < @valves.size and @valves[number].name == name
+  }
+
+pub fn parse(file: [u8]) -> ValveMap { from_file(documents.decode<MapFile>(file)) }
+
+fn from_file(file: MapFile) -> ValveMap {
+  // The numbers stand for the names that the file gave, and each name has just one.
+  claim if succeeds {
+    result.volumes == file.volumes
+      and has_no_repeats(result.volumes)
+      and result.volumes[result.mixture_tank] == file.mixture_tank
+      and result.volumes[result.still] == file.still
+      and result.volumes[result.pump_exhaust] == file.pump_exhaust
+      and result.valves.size == file.valves.size
+      and every at, valve in result.valves { stands_for(valve, file.valves[at], file.volumes) }
+  }
+
+  if file.volumes.size > max_volumes {
+    fail Malformed { message: "it has over {max_volumes} volumes" }
+  }
+
+  if file.valves.size > max_valves {
+    fail Malformed { message: "it has over {max_valves} valves" }
+  }
+
+  for at, name in file.volumes {
+    invariant has_no_repeats(file.volumes[..at])
+
+    if file.volumes[..at].has(name) {
+      fail Malformed { message: "the volume {name} is listed twice" }
+    }
+  }
+
+  mixture_tank = volume_number(file.volumes, file.mixture_tank)
+  still = volume_number(file.volumes, file.still)
+  pump_exhaust = volume_number(file.volumes, file.pump_exhaust)
+  if mixture_tank == still or mixture_tank == pump_exhaust or still == pump_exhaust {
+    fail Malformed {
+      message: "mixture_tank, still and pump_exhaust must be three different volumes",
+    }
+  }
+
+  var valves = List<Valve>(), valve_numbers = Map<Text, Size>()
+  for number, entry in file.valves {
+    invariant valves.size == number
+    invariant every at, valve in valves { stands_for(valve, file.valves[at], file.volumes) }
+    invariant every at, valve in valves { valve_numbers.get(valve.name) == at }
+    invariant every name, at in valve_numbers { at < valves.size and valves[at].name == name }
+
+    if valve_numbers.has(entry.name) {
+      fail Malformed { message: "the valve {entry.name} is listed twice" }
+    }
+
+    a = volume_number(file.volumes, entry.joins[0])
+    b = volume_number(file.volumes, entry.joins[1])
+    if a == b {
+      fail Malformed { message: "the valve {entry.name} joins a volume to itself" }
+    }
+
+    valves.push(Valve { name: entry.name, a, b })
+    valve_numbers[entry.name] = number
+  }
+
+  ValveMap { volumes: file.volumes, valves, mixture_tank, still, pump_exhaust, valve_numbers }
+}
+
+// Volumes have to be declared, or a misspelled one would be a dead end that hides a real path.
+fn volume_number(volumes: [Name], name: Name) -> Size {
+  volumes.find(name) else fail Malformed { message: "{name} isn't one of its volumes" }
+}
+
+spec fn has_no_repeats(names: [Name]) -> Bool {
+  every i in 0..names.size {
+    every j in 0..i { names[i] != names[j] }
+  }
+}
+
+spec fn stands_for(valve: Valve, entry: ValveEntry, volumes: [Name]) -> Bool {
+  valve.name == entry.name
+    and valve.a < volumes.size
+    and valve.b < volumes.size
+    and volumes[valve.a] == entry.joins[0]
+    and volumes[valve.b] == entry.joins[1]
+}
