@@ -17,3 +17,8 @@ pub const plant = """
     ]
   }
   """
+
+// Returns a recipe file with these steps, which are JSON objects.
+pub fn recipe_file(steps: [Str]) -> Text {
+  `{"name": "Cooldown", "steps": [` + steps.join(", ") + "]}"
+}

@@ -35,6 +35,12 @@ pub type ValveMap {
     number < @valves.size and @valves[number].name == name
   }
 
+pub fn ValveMap.has_valve(self, name: Str) -> Bool {
+  claim result == @valves.any(valve => valve.name == name)
+
+  @valve_numbers.has(name)
+}
+
 pub fn parse(file: [u8]) -> ValveMap { from_file(documents.decode<MapFile>(file)) }
 
 fn from_file(file: MapFile) -> ValveMap {
