@@ -18,7 +18,7 @@ data MapFile is Json {
 data ValveEntry { name: Name, joins: [Name; 2] }
 
 // When it's open, gas can flow either way between the volumes `a` and `b`.
-pub data Valve { name: Text, a: Size, b: Size }
+pub data Valve { name: Name, a: Size, b: Size }
 
 pub type ValveMap {
   pub readonly volumes: List<Name>,
@@ -26,7 +26,7 @@ pub type ValveMap {
   pub readonly mixture_tank: Size,
   pub readonly still: Size,
   pub readonly pump_exhaust: Size,
-  pub readonly valve_numbers: Map<Text, Size>,  // by name
+  valve_numbers: Map<Text, Size>,  // by name
 }
   claim @mixture_tank < @volumes.size and @still < @volumes.size and @pump_exhaust < @volumes.size
   claim every valve in @valves { valve.a < @volumes.size and valve.b < @volumes.size }
@@ -39,6 +39,12 @@ pub fn ValveMap.has_valve(self, name: Str) -> Bool {
   claim result == @valves.any(valve => valve.name == name)
 
   @valve_numbers.has(name)
+}
+
+pub fn ValveMap.valve_number(self, name: Str) -> Size {
+  proved require @has_valve(name)
+
+  @valve_numbers.get(name) else panic("unknown valves are refused before a recipe is walked")
 }
 
 pub fn parse(file: [u8]) -> ValveMap { from_file(documents.decode<MapFile>(file)) }
