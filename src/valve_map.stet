@@ -20,16 +20,22 @@ data ValveEntry { name: Name, joins: [Name; 2] }
 // When it's open, gas can flow either way between the volumes `a` and `b`.
 pub data Valve { name: Name, a: Size, b: Size }
 
+pub spec fn Valve.joins(self, one: Int, other: Int) -> Bool {
+  (@a == one and @b == other) or (@b == one and @a == other)
+}
+
 pub type ValveMap {
   pub readonly volumes: List<Name>,
   pub readonly valves: List<Valve>,
   pub readonly mixture_tank: Size,
   pub readonly still: Size,
   pub readonly pump_exhaust: Size,
-  valve_numbers: Map<Text, Size>,  // by name
+  pub readonly valves_at: List<List<Size>>,  // The valves that touch each volume.
+  valve_numbers: Map<Text, Size>,            // by name
 }
   claim @mixture_tank < @volumes.size and @still < @volumes.size and @pump_exhaust < @volumes.size
   claim every valve in @valves { valve.a < @volumes.size and valve.b < @volumes.size }
+  claim lists_valves_by_volume(@valves_at, @volumes.size, @valves)
   claim every number, valve in @valves { @valve_numbers.get(valve.name) == number }
   claim every name, number in @valve_numbers {
     number < @valves.size and @valves[number].name == name
@@ -107,7 +113,50 @@ fn from_file(file: MapFile) -> ValveMap {
     valve_numbers[entry.name] = number
   }
 
-  ValveMap { volumes: file.volumes, valves, mixture_tank, still, pump_exhaust, valve_numbers }
+  valves_at = valves_by_volume(file.volumes.size, valves)
+  ValveMap {
+    volumes: file.volumes,
+    valves,
+    mixture_tank,
+    still,
+    pump_exhaust,
+    valves_at,
+    valve_numbers,
+  }
+}
+
+fn valves_by_volume(volume_count: Size, valves: [Valve]) -> List<List<Size>> {
+  proved require every valve in valves { valve.a < volume_count and valve.b < volume_count }
+  claim lists_valves_by_volume(result, volume_count, valves)
+
+  var valves_at = List.filled(volume_count, List<Size>())
+  for number, valve in valves {
+    invariant lists_valves_by_volume(valves_at, volume_count, valves[..number])
+
+    valves_at[valve.a].push(number)
+    valves_at[valve.b].push(number)
+  }
+
+  valves_at
+}
+
+spec fn lists_valves_by_volume(
+  valves_at: [List<Size>],
+  volume_count: Int,
+  valves: [Valve],
+) -> Bool {
+  valves_at.size == volume_count
+    and (every number, valve in valves {
+      valve.a < volume_count
+        and valve.b < volume_count
+        and valves_at[valve.a].has(number)
+        and valves_at[valve.b].has(number)
+    })
+    and every volume, numbers in valves_at {
+      every number in numbers {
+        number < valves.size and (valves[number].a == volume or valves[number].b == volume)
+      }
+    }
 }
 
 // Volumes have to be declared, or a misspelled one would be a dead end that hides a real path.
