@@ -1,0 +1,111 @@
+// Walks a recipe's steps, and finds the first one that's unsafe.
+import bitset { BitSet }
+import ./documents { Name }
+import ./leaks { Chain }
+import ./recipe { Step }
+import ./valve_map { ValveMap }
+import ./valve_states
+
+pub type Danger = leak(Chain) | early_heater
+
+// Steps are numbered from 1, so `steps[..step]` are those that have been done when it's unsafe.
+pub data Hazard { step: Size, danger: Danger }
+
+// The steps' valves have to be in the map. If a step has both dangers, the leak is reported.
+pub fn first_hazard(map: ValveMap, steps: [Step]) -> Hazard? {
+  proved require names_known_valves(steps, map)
+  claim if result is none { is_safe_through(steps.size, steps, map) }
+
+  // A hazard is real, and no earlier step has one.
+  claim if result is some(hazard) {
+    1 <= hazard.step <= steps.size
+      and is_safe_through(hazard.step - 1, steps, map)
+      and match hazard.danger {
+        :leak(chain) => leaks_after(steps[..hazard.step], chain, map)
+        :early_heater => heats_early(steps[..hazard.step])
+      }
+  }
+
+  var open = BitSet.new(), is_heater_on = false, is_condensed = false
+  for at, step in steps {
+    invariant is_safe_through(at, steps, map)
+    invariant every number, valve in map.valves {
+      open.has(number) == is_open_after(steps[..at], valve.name)
+    }
+
+    invariant is_heater_on == is_heater_on_after(steps[..at])
+    invariant is_condensed == steps[..at].any(done => done.condensation_complete)
+
+    valve_states.move_valves(edit open, map, step)
+    if step.still_heater is some(switch) { is_heater_on = switch is :on }
+    if step.condensation_complete { is_condensed = true }
+
+    if leaks.find_leak(map, open) is some(chain) {
+      return Hazard { step: at + 1, danger: :leak(chain) }
+    }
+
+    if is_heater_on and not is_condensed { return Hazard { step: at + 1, danger: :early_heater } }
+  }
+
+  none
+}
+
+// What "safe" means, in terms of the recipe's own steps and names.
+
+pub spec fn names_known_valves(steps: [Step], map: ValveMap) -> Bool {
+  every step in steps {
+    every name: Name {
+      if step.mentions(name) { map.has_valve(name) }
+    }
+  }
+}
+
+pub spec fn is_safe_through(count: Int, steps: [Step], map: ValveMap) -> Bool {
+  count <= steps.size and every at in 0..count { is_safe_after(steps[..at + 1], map) }
+}
+
+pub spec fn is_safe_after(done: [Step], map: ValveMap) -> Bool {
+  not heats_early(done) and every chain: Chain { not leaks_after(done, chain, map) }
+}
+
+pub spec fn leaks_after(done: [Step], chain: Chain, map: ValveMap) -> Bool {
+  chain.vents_mixture(map)
+    and every valve in chain.valves { is_open_after(done, map.valves[valve].name) }
+}
+
+pub spec fn heats_early(done: [Step]) -> Bool {
+  is_heater_on_after(done) and not done.any(step => step.condensation_complete)
+}
+
+// A valve is as the latest step that mentions it left it, and is closed until one does.
+pub spec fn is_open_after(done: [Step], name: Name) -> Bool {
+  last = done.last() else return false
+  if last.mentions(name) { last.open.has(name) } else { is_open_after(done[..done.size - 1], name) }
+}
+
+pub spec fn is_heater_on_after(done: [Step]) -> Bool {
+  last = done.last() else return false
+  match last.still_heater {
+    some(switch) => switch is :on
+    none => is_heater_on_after(done[..done.size - 1])
+  }
+}
+
+// Two harms that a safe recipe rules out. They're worded without the terms above, to check those.
+
+// Nobody is told to switch the heater on before condensation is recorded.
+pub proof fn heater_waits_for_condensation(map: ValveMap, steps: [Step], at: Size) {
+  require is_safe_through(steps.size, steps, map), at < steps.size, steps[at].still_heater == :on
+  claim any earlier in 0..=at { steps[earlier].condensation_complete }
+}
+
+// Nobody is told to open a valve that's directly between the mixture and the exhaust.
+pub proof fn vent_stays_shut(map: ValveMap, steps: [Step], at: Size, valve: Size, source: Size) {
+  require is_safe_through(steps.size, steps, map), at < steps.size, valve < map.valves.size
+  require source == map.mixture_tank or source == map.still
+  require map.valves[valve].joins(source, map.pump_exhaust)
+  claim not steps[at].open.has(map.valves[valve].name)
+
+  spec vent = Chain { volumes: [source, map.pump_exhaust], valves: [valve] }
+  prove not leaks_after(steps[..at + 1], vent, map)
+}

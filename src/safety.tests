@@ -1,0 +1,120 @@
+import json
+import ./recipe { Switch }
+import ./samples { plant }
+
+fn hazard_in(steps: [Step]) -> Hazard? { first_hazard(valve_map.parse(plant), steps) }
+
+test "an ordinary cooldown is safe" {
+  expect hazard_in([
+    Step { open: ["V4", "V5"] },  // Pump out the lines.
+    Step { close: ["V4", "V5"] },
+    Step { open: ["V1", "V2"] },
+    Step { close: ["V1"], condensation_complete: true },
+    Step { open: ["V3", "V5"], still_heater: :on },
+  ]) is none
+}
+
+test "a valve that was left open earlier is part of the leak, though a later step would close it" {
+  steps = [
+    Step { open: ["V4"] },
+    Step { open: ["V1"] },
+    Step { open: ["V5"] },
+    Step { close: ["V4"] },
+  ]
+  expect hazard_in(steps)
+    == Hazard { step: 3, danger: :leak(Chain { volumes: [0, 1, 3, 4], valves: [0, 4, 3] }) }
+}
+
+test "only the state after a step counts" {
+  expect hazard_in([Step { open: ["V4"] }, Step { open: ["V3"], close: ["V4"] }]) is none
+}
+
+test "the heater may come on at the step that records condensation, and no sooner" {
+  (heat, condense) = (Step { still_heater: :on }, Step { condensation_complete: true })
+  expect hazard_in([Step { still_heater: :on, condensation_complete: true }]) is none
+  expect hazard_in([Step { still_heater: :off }, condense, Step {}, heat]) is none
+  expect hazard_in([Step {}, heat, condense]) == Hazard { step: 2, danger: :early_heater }
+  expect hazard_in([heat]) == Hazard { step: 1, danger: :early_heater }
+}
+
+test "the earlier danger is reported, and the leak if they tie" {
+  leak = Step { open: ["V3", "V4"] }
+  expect hazard_in([Step { still_heater: :on }, leak]) == Hazard { step: 1, danger: :early_heater }
+  expect hazard_in([Step { ..leak, still_heater: :on }])
+    is some(Hazard { step: 1, danger: :leak(_) })
+}
+
+type Place = tank | still | exhaust | left | middle | right
+type Pipe = (Place, Place)
+type Action = open(u8) | close(u8) | heat(Bool) | condense
+
+// How many valves the mixture has to pass to reach the exhaust, by spreading it a valve at a time.
+fn distance_to_exhaust(open_pipes: [Pipe]) -> Int? {
+  var filled: List<Place> = [:tank, :still]
+  for distance in 1..Place.all.size {
+    before = copy filled
+    for (a, b) in open_pipes {
+      if before.has(a) { filled.push_unique(b) }
+      if before.has(b) { filled.push_unique(a) }
+    }
+
+    if filled.has(:exhaust) { return distance }
+  }
+
+  none
+}
+
+fn map_of(pipes: [Pipe]) -> ValveMap {
+  valves = List.filled_by(pipes.size, at => {
+    json.object().put("name", "V{at}").put("joins", [pipes[at].0.name, pipes[at].1.name]).finish()
+  })
+
+  roles = `"mixture_tank": "tank", "still": "still", "pump_exhaust": "exhaust"`
+  volumes = `"volumes": ["left", "exhaust", "tank", "middle", "still", "right"]`
+  valve_map.parse("\{{roles}, {volumes}, \"valves\": [{valves.join(", ")}]}")
+}
+
+test "any plant and recipe agree with a plain model" (drawn: [Pipe; 8], actions: List<Action>) {
+  pipes = drawn.filter(((a, b)) => a != b)
+  if pipes.is_empty() { return }
+
+  map = map_of(pipes)
+  var steps = List<Step>(), open_pipes = Map<Int, Pipe>(), heats = false, is_condensed = false
+  for action in actions {
+    match action {
+      :open(pick) => {
+        at = pick % pipes.size
+        open_pipes[at] = pipes[at]
+        steps.push(Step { open: ["V{at}"] })
+      }
+      :close(pick) => {
+        at = pick % pipes.size
+        _ = open_pipes.swap_remove(at)
+        steps.push(Step { close: ["V{at}"] })
+      }
+      :heat(is_on) => {
+        heats = is_on
+        steps.push(Step { still_heater: if is_on { Switch.on } else { Switch.off } })
+      }
+      :condense => {
+        is_condensed = true
+        steps.push(Step { condensation_complete: true })
+      }
+    }
+
+    found = first_hazard(map, steps)
+    if distance_to_exhaust(open_pipes.values()) is some(distance) {
+      expect found is some(Hazard { step, danger: :leak(chain) })
+        and step == steps.size
+        and chain.valves.size == distance
+      return
+    }
+
+    if heats and not is_condensed {
+      expect found == Hazard { step: steps.size, danger: :early_heater }
+      return
+    }
+
+    expect found is none
+  }
+}
