@@ -1,0 +1,62 @@
+// Reviews an upload, from its two files to a verdict.
+import ./documents { Name }
+import ./recipe
+import ./safety { Hazard }
+import ./valve_map { ValveMap }
+
+pub type Verdict =
+  | accepted(Accepted)
+  | rejected(Rejection)
+  | unknown_valves(List<Name>)
+  | bad_recipe(Text)
+  | bad_valve_map(Text)
+
+// Only `judge` makes one, so whoever holds it has two files that passed together.
+pub check Accepted {
+  pub name: Name,
+  pub step_count: Size,
+  pub recipe_file: List<u8>,
+  pub map_file: List<u8>,
+}
+
+// The map gives the names of the valves and volumes in the hazard.
+pub data Rejection { hazard: Hazard, map: ValveMap }
+
+pub fn judge(recipe_file: [u8], map_file: [u8]) -> Verdict {
+  claim if result is :accepted(accepted) {
+    accepted.recipe_file == recipe_file
+      and accepted.map_file == map_file
+      and is_acceptable(recipe.parse(recipe_file).steps, valve_map.parse(map_file))
+  }
+
+  claim if result is :rejected(rejection) {
+    identical(rejection.map, valve_map.parse(map_file))
+      and safety.first_hazard(rejection.map, recipe.parse(recipe_file).steps) == rejection.hazard
+  }
+
+  claim if result is :unknown_valves(names) {
+    not names.is_empty()
+      and names == recipe.parse(recipe_file).unknown_valves(valve_map.parse(map_file))
+  }
+
+  cooldown = recipe.parse(recipe_file) catch e { return :bad_recipe(e.message) }
+  map = valve_map.parse(map_file) catch e { return :bad_valve_map(e.message) }
+
+  unknown = cooldown.unknown_valves(map)
+  if not unknown.is_empty() { return :unknown_valves(unknown) }
+
+  if safety.first_hazard(map, cooldown.steps) is some(hazard) {
+    return :rejected(Rejection { hazard, map })
+  }
+
+  :accepted(Accepted {
+    name: cooldown.name,
+    step_count: cooldown.steps.size,
+    recipe_file,
+    map_file,
+  })
+}
+
+spec fn is_acceptable(steps: [recipe.Step], map: ValveMap) -> Bool {
+  safety.names_known_valves(steps, map) and safety.is_safe_through(steps.size, steps, map)
+}
