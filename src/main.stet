@@ -4,12 +4,17 @@
 import cores
 import settings
 import system
+import server/attachments
 import server/auth
 import server/config
 import server/http
 import server/saved_state
+import ./archive
 import ./routes
 import ./state { database }
+
+// Only `archive.save` stores a pair of files, and it takes only an upload that was accepted.
+claim never uses attachments.create_many except [archive.save]
 
 fn add_routes(edit router: http.Router<()>) {
   routes.add_routes(edit router)

@@ -12,11 +12,11 @@ pub type Verdict =
   | bad_valve_map(Text)
 
 // Only `judge` makes one, so whoever holds it has two files that passed together.
-pub check Accepted {
-  pub name: Name,
-  pub step_count: Size,
-  pub recipe_file: List<u8>,
-  pub map_file: List<u8>,
+pub type Accepted {
+  pub readonly name: Name,
+  pub readonly step_count: Size,
+  pub readonly recipe_file: List<u8>,
+  pub readonly map_file: List<u8>,
 }
 
 // The map gives the names of the valves and volumes in the hazard.

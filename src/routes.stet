@@ -1,10 +1,23 @@
 // The HTTP API, which README.md describes.
+import error
 import json { Json }
-import server/http { Anyone, Request }
+import multipart
+import server/http { Anyone, Request, Response }
+import server/rate
 import server/verbs { Verbs }
+import ./archive
+import ./documents { Name }
+import ./review { Rejection }
 import ./state { database, Review }
 
-pub fn add_routes(edit router: http.Router<()>) { router.read("GET /reviews", list) }
+const max_upload_bytes = 2_000_000
+
+pub fn add_routes(edit router: http.Router<()>) {
+  router.read("GET /reviews", list)
+  router.with(http.Options { max_body: max_upload_bytes }, group => {
+    group.write("POST /reviews", upload)
+  })
+}
 
 data ReviewReply is Json { id: Text, name: Text, step_count: Int, accepted_at: Moment }
 
@@ -30,4 +43,61 @@ fn list(_: Anyone, request: Request, query: PageQuery) -> ListReply {
       newest_first.page(query.from, query.limit, (id, review) => some(review_reply(id, review)))
     ListReply { reviews: page.items, next: page.next }
   })
+}
+
+type Uploads {}
+Uploads is http.Limit { rate = rate.Rate { name: "uploads", n: 600, per: 10m } }
+
+fn upload(_: Anyone<Uploads>, request: Request, form: multipart.Form) -> Response {
+  recipe_file = file_in(form, "recipe")
+  map_file = file_in(form, "valve_map")
+  match request.compute(() => review.judge(recipe_file, map_file)) {
+    :accepted(accepted) => {
+      saved = archive.save(accepted)
+      http.json_of(if saved.is_new { 201 } else { 200 }, review_reply(saved.id, saved.review))
+    }
+    :rejected(rejection) => refuse(422, unsafe_reply(rejection))
+    :unknown_valves(valves) => {
+      message = "The recipe names valves that aren't in the valve map."
+      refuse(422, UnknownValvesReply { error: "unknown_valves", message, valves })
+    }
+    :bad_recipe(message) => refuse(400, MalformedReply { error: "bad_recipe", message })
+    :bad_valve_map(message) => refuse(400, MalformedReply { error: "bad_valve_map", message })
+  }
+}
+
+fn file_in(form: multipart.Form, field: Literal) -> [u8] {
+  file = form.file(field)
+    else fail error.bad_request("the form needs a file called {field}", code: "missing_file")
+  file.content
+}
+
+// A refusal's body begins with the same two fields as the server's other errors.
+fn refuse<T: Json>(status: u16, body: T) -> Response { http.json(status, json.encode(body)) }
+
+data MalformedReply is Json { error: Text, message: Text }
+data UnknownValvesReply is Json { error: Text, message: Text, valves: List<Name> }
+
+data UnsafeReply is Json {
+  error: Text,
+  message: Text,
+  step: Int,
+  valves: List<Name> = [],
+  volumes: List<Name> = [],
+}
+
+fn unsafe_reply(rejection: Rejection) -> UnsafeReply {
+  (map, step) = (rejection.map, rejection.hazard.step)
+  match rejection.hazard.danger {
+    :leak(chain) => {
+      valves = chain.valves.map(valve => map.valves[valve].name)
+      volumes = chain.volumes.map(volume => map.volumes[volume])
+      message = "Step {step} opens {volumes[0]} to the pump exhaust through {valves.join(", ")}."
+      UnsafeReply { error: "mixture_to_exhaust", message, step, valves, volumes }
+    }
+    :early_heater => {
+      message = "Step {step} heats the still before condensation is recorded as complete."
+      UnsafeReply { error: "early_heater", message, step }
+    }
+  }
 }
