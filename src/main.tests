@@ -1,6 +1,7 @@
 // These tests run the real server on a simulated network, disk and clock.
 import multipart
-import server/scenarios { Reply, anonymous, wait }
+import tasks
+import server/scenarios { Reply, anonymous, power_loss, start, wait }
 import ./samples { plant, recipe_file }
 
 with scenarios
@@ -124,5 +125,65 @@ test "reviews are listed in pages, newest first" {
       and first.text_at("reviews.1.name") == "Cooldown 1"
     last = anonymous().get("/reviews?limit=2&from={first.text_at("next")}")
     expect last.text_at("reviews.0.name") == "Cooldown 0" and last.json_at("next") == "null"
+  })
+}
+
+// Whether an operator gets exactly these two files from the review.
+fn serves(id: Str, recipe: Str, map: Str = plant) -> Bool {
+  anonymous().get("/reviews/{id}/recipe").body == recipe
+    and anonymous().get("/reviews/{id}/valve-map").body == map
+}
+
+test "each review keeps its own two files, through a power loss" {
+  with_server(() => {
+    other_map = plant.replace("V5", "Ventil Ü") + "\r\n"
+    (first, second) = (upload(safe_recipe()), upload(safe_recipe(), other_map))
+    power_loss()
+    start([])
+
+    expect anonymous().get("/reviews/{first.text_at("id")}").body == first.body
+    expect serves(first.text_at("id"), safe_recipe())
+    expect serves(second.text_at("id"), safe_recipe(), other_map)
+  })
+}
+
+test "an unknown review isn't found, and a known one can't be changed" {
+  with_server(() => {
+    for path in ["/reviews/x", "/reviews/x/recipe", "/reviews/x/valve-map"] {
+      expect anonymous().get(path).status() == 404
+    }
+
+    // An id that is too long to be a key never reaches the store.
+    expect anonymous().get("/reviews/{"x".repeat(10_000)}").status() == 414
+
+    id = upload(safe_recipe()).text_at("id")
+    expect anonymous().delete("/reviews/{id}").status() == 405
+    expect anonymous().put("/reviews/{id}/recipe", safe_recipe(1)).status() == 405
+  })
+}
+
+test "when engineers send the same files at once, one review is stored" {
+  with_server(() => {
+    replies = simulate(only: [], () => tasks.map_index(3, _ => upload(safe_recipe())))
+    expect replies.map(reply => reply.status()).sorted() == [200, 200, 201]
+    expect replies.all(reply => reply.body == replies[0].body)
+
+    wait(1m)  // The losers' copies are deleted, which mustn't touch the winner's.
+    expect stored_count() == 1 and serves(replies[0].text_at("id"), safe_recipe())
+  })
+}
+
+test "whatever fails, an acknowledged review is kept whole, and a retry doesn't store it twice" {
+  with_server(() => {
+    replies = simulate(() => tasks.map_index(2, number => upload(safe_recipe(number))))
+    for number, reply in replies {
+      if reply.end is :status(201) { expect serves(reply.text_at("id"), safe_recipe(number)) }
+    }
+
+    for number in 0..2 {
+      expect serves(upload(safe_recipe(number)).text_at("id"), safe_recipe(number))
+    }
+
+    expect stored_count() == 2
   })
 }

@@ -2,6 +2,7 @@
 import error
 import json { Json }
 import multipart
+import server/attachments
 import server/http { Anyone, Request, Response }
 import server/rate
 import server/verbs { Verbs }
@@ -14,6 +15,9 @@ const max_upload_bytes = 2_000_000
 
 pub fn add_routes(edit router: http.Router<()>) {
   router.read("GET /reviews", list)
+  router.read("GET /reviews/:id", show)
+  router.stream("GET /reviews/:id/recipe", download_recipe)
+  router.stream("GET /reviews/:id/valve-map", download_valve_map)
   router.with(http.Options { max_body: max_upload_bytes }, group => {
     group.write("POST /reviews", upload)
   })
@@ -43,6 +47,22 @@ fn list(_: Anyone, request: Request, query: PageQuery) -> ListReply {
       newest_first.page(query.from, query.limit, (id, review) => some(review_reply(id, review)))
     ListReply { reviews: page.items, next: page.next }
   })
+}
+
+fn show(_: Anyone, id: Str) -> ReviewReply { review_reply(id, stored_review(id)) }
+
+fn download_recipe(_: Anyone, edit out: http.Stream, request: Request, id: Str) {
+  send_json(request, stored_review(id).recipe, "recipe-{id}.json", edit out)
+}
+
+fn download_valve_map(_: Anyone, edit out: http.Stream, request: Request, id: Str) {
+  send_json(request, stored_review(id).valve_map, "valve-map-{id}.json", edit out)
+}
+
+fn stored_review(id: Str) -> Review { error.found(database.state().reviews.get(id)) }
+
+fn send_json(request: Request, file: attachments.File, name: Str, edit out: http.Stream) {
+  attachments.send(request, database.upload_folder(), file, "application/json", name, edit out)
 }
 
 type Uploads {}
