@@ -1,0 +1,93 @@
+// Sends the built server the largest uploads that its limits allow, over a real socket, and checks
+// that an accepted one is still on the disk after a kill.
+import exec
+import json
+import multipart
+import settings
+import web
+
+const volume_count = 1_000
+const step_count = 10_000
+const upload_bytes = 2_000_000
+
+fn start() -> exec.Child {
+  program = settings.program("PROGRAM") else panic("PROGRAM isn't set")
+  options = exec.Start { output: :pipe, error: :inherit, overrides: exec.any_environment() }
+  :started(server) = exec.start(program, options) else panic("the server didn't start")
+  if Exec.stream(server, :output)?.next() is none { panic("the server didn't start") }
+  server
+}
+
+// One long line from the tank (0) to the exhaust (999), in which V1 guards the tank. The still (1)
+// hangs off the tank, behind V0.
+fn long_plant() -> Text {
+  valves = List.filled_by(volume_count, at => {
+    ends = match at {
+      0 => ["0", "1"]
+      1 => ["0", "2"]
+      999 => ["998", "999"]  // a bypass, which makes 1,000 valves
+      else => ["{at}", "{at + 1}"]
+    }
+
+    json.object().put("name", "V{at}").put("joins", ends).finish()
+  })
+
+  volumes = json.encode(List.filled_by(volume_count, at => "{at}"))
+  roles = `"mixture_tank": "0", "still": "1", "pump_exhaust": "999"`
+  "\{{roles}, \"volumes\": {volumes}, \"valves\": [{valves.join(",")}]}"
+}
+
+fn recipe_of(steps: [Text]) -> Text { `{"name": "Long", "steps": [` + steps.join(",") + "]}" }
+
+fn opening(valves: [Text]) -> Text { json.object().put("open", valves).finish() }
+
+// The whole line is open to the exhaust from the first step, so every step's search covers it.
+fn long_recipe(last_valve: Str) -> Text {
+  filler = json.object().put("open", ["V2"]).put("note", "x".repeat(165)).finish()
+  var steps = List.filled(step_count, filler)
+  steps[0] = opening(List.filled_by(998, at => "V{at + 2}"))
+  steps[step_count - 1] = opening([last_valve])
+  recipe_of(steps)
+}
+
+fn upload(api: web.Client, recipe: Str, status: u16) -> json.Doc {
+  map = long_plant()
+  form =
+    multipart.encode([:file("recipe", "r.json", "", recipe), :file("valve_map", "m.json", "", map)])
+  check(form.body.size > upload_bytes * 95 / 100, "the upload is near the limit")
+  request = web.Request { method: "POST", body: :bytes(form.content_type, form.body) }
+  began = Clock.monotonic()
+  :response(response) = api.send("/reviews", request) else panic("there was no response")
+  Console.print("{form.body.size} bytes got {response.status} in {Clock.monotonic() - began}")
+  check(response.status == status, "the status is right")
+  response.json()
+}
+
+fn check(holds: Bool, what: Str) {
+  if not holds { panic("expected that {what}") }
+}
+
+fn main() {
+  url = settings.url("URL") else panic("URL isn't set")
+  var api = web.Client { site: web.site(url) }, server = start()
+
+  safe = long_recipe("V0")
+  id = upload(api, safe, 201).at("id").text()
+
+  leak = upload(api, long_recipe("V1"), 422)
+  check(leak.at("step").int() == step_count, "the last step is the unsafe one")
+  check(leak.at("valves").decode<List<Text>>().size == 998, "the chain is the whole line")
+
+  unknown = upload(api, recipe_of([opening(List.filled_by(205_000, at => "U{at}"))]), 422)
+  check(unknown.at("valves").decode<List<Text>>().size == 205_000, "every unknown name is listed")
+
+  // This takes the most memory to read.
+  too_long = upload(api, recipe_of(List.filled(645_000, "\{}")), 400)
+  check(too_long.at("error").text() == "bad_recipe", "it has too many steps")
+
+  _ = exec.stop(server, :kill, 0s)
+  server = start()
+  check(api.get("/reviews/{id}/recipe").text() == safe, "the recipe is kept")
+  check(api.get("/reviews/{id}/valve-map").text() == long_plant(), "the map is kept")
+  check(exec.stop(server, :term, 10s) is :exited(0), "the server stops cleanly")
+}
