@@ -13,3 +13,11 @@
 4. A step changes only the valves that it mentions.
 5. A rejection names the first unsafe step, and a chain of valves that are really open then. A safe recipe is never rejected.
 6. Only accepted recipes are stored, and operators get the very recipe and valve map that were reviewed, which never change or go missing.
+
+## Other rules
+- If one step both leaks and heats the still early, the leak is what's reported.
+- A recipe needs at least one step, and a map can't list a volume or a valve twice.
+- Rejected uploads aren't kept. Other parts of the form, and the files' own names, are ignored.
+- Recipes may share a name. A new one doesn't replace an older one, which stays listed.
+- One address may upload 600 times in 10 minutes, and then gets 429.
+- The stored files may take 1 GiB in all, and there may be 50,000 reviews. After that, an upload that would be accepted gets 403 or 507.
