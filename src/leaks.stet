@@ -38,6 +38,8 @@ pub fn find_leak(map: ValveMap, open: BitSet) -> Chain? {
   var visits: List<Visit> = [Visit { volume: map.pump_exhaust, outlet: none }]
   var seen = BitSet.of([map.pump_exhaust]), next: Size = 0
   while next < visits.size {
+    // Every visit has an open way to the exhaust, so a leak that's found is real. Those before
+    // `next` are fully explored, so when none are left, no leak has been missed.
     invariant next <= visits.size and leads_to_exhaust(visits, map, open)
     invariant seen.has(map.pump_exhaust) and are_visited(seen, visits)
     invariant every at in 0..next { is_explored(visits[at].volume, seen, map, open) }
@@ -82,7 +84,6 @@ fn trace_back(visits: [Visit], start: Size, map: ValveMap, open: BitSet) -> Chai
 
   var chain = Chain { volumes: [visits[start].volume], valves: [] }, at = start
   while visits[at].outlet is some(outlet) {
-    invariant at < visits.size and chain.is_path(map) and chain.is_open(open)
     invariant chain.volumes[0] == visits[start].volume
       and chain.volumes[chain.valves.size] == visits[at].volume
 

@@ -28,6 +28,7 @@ pub fn first_hazard(map: ValveMap, steps: [Step]) -> Hazard? {
 
   var open = BitSet.new(), is_heater_on = false, is_condensed = false
   for at, step in steps {
+    // The steps so far are safe, and the three variables hold the state that they leave.
     invariant is_safe_through(at, steps, map)
     invariant every number, valve in map.valves {
       open.has(number) == is_open_after(steps[..at], valve.name)

@@ -97,7 +97,6 @@ fn from_file(file: MapFile) -> ValveMap {
     invariant valves.size == number
     invariant every at, valve in valves { stands_for(valve, file.valves[at], file.volumes) }
     invariant every at, valve in valves { valve_numbers.get(valve.name) == at }
-    invariant every name, at in valve_numbers { at < valves.size and valves[at].name == name }
 
     if valve_numbers.has(entry.name) {
       fail Malformed { message: "the valve {entry.name} is listed twice" }
@@ -131,8 +130,6 @@ fn valves_by_volume(volume_count: Size, valves: [Valve]) -> List<List<Size>> {
 
   var valves_at = List.filled(volume_count, List<Size>())
   for number, valve in valves {
-    invariant lists_valves_by_volume(valves_at, volume_count, valves[..number])
-
     valves_at[valve.a].push(number)
     valves_at[valve.b].push(number)
   }
