@@ -20,6 +20,13 @@ pub data Step {
 }
 
 pub fn parse(file: [u8]) -> Recipe {
+  // A recipe is read as it was written, and is refused just when it is malformed.
+  claim if json.decode_strict<Recipe>(file) returns written {
+    if is_well_formed(written.steps) { succeeds and result == written } else { fails }
+  }
+
+  claim if json.decode_strict<Recipe>(file) fails { fails }
+
   recipe = documents.decode<Recipe>(file)
   if not (1 <= recipe.steps.size <= max_steps) {
     fail Malformed { message: "it must have 1 to {max_steps} steps" }
@@ -38,6 +45,15 @@ pub fn parse(file: [u8]) -> Recipe {
   }
 
   recipe
+}
+
+// The limit is spelled out, so that a slip in `max_steps` doesn't change this too.
+pub spec fn is_well_formed(steps: [Step]) -> Bool {
+  1 <= steps.size <= 10_000
+    and steps.count(step => step.condensation_complete) <= 1
+    and every step in steps {
+      every name in step.open { not step.close.has(name) }
+    }
 }
 
 pub spec fn Step.mentions(self, name: Name) -> Bool { @open.has(name) or @close.has(name) }

@@ -53,19 +53,20 @@ pub fn ValveMap.valve_number(self, name: Str) -> Size {
   @valve_numbers.get(name) else panic("unknown valves are refused before a recipe is walked")
 }
 
-pub fn parse(file: [u8]) -> ValveMap { from_file(documents.decode<MapFile>(file)) }
+pub fn parse(file: [u8]) -> ValveMap {
+  // A map is read as it was written, and is refused just when it is malformed.
+  claim if json.decode_strict<MapFile>(file) returns written {
+    if written.is_well_formed() { succeeds and result.stands_for(written) } else { fails }
+  }
+
+  claim if json.decode_strict<MapFile>(file) fails { fails }
+
+  from_file(documents.decode<MapFile>(file))
+}
 
 fn from_file(file: MapFile) -> ValveMap {
-  // The numbers stand for the names that the file gave, and each name has just one.
-  claim if succeeds {
-    result.volumes == file.volumes
-      and has_no_repeats(result.volumes)
-      and result.volumes[result.mixture_tank] == file.mixture_tank
-      and result.volumes[result.still] == file.still
-      and result.volumes[result.pump_exhaust] == file.pump_exhaust
-      and result.valves.size == file.valves.size
-      and every at, valve in result.valves { stands_for(valve, file.valves[at], file.volumes) }
-  }
+  claim succeeds == file.is_well_formed()
+  claim if succeeds { result.stands_for(file) }
 
   if file.volumes.size > max_volumes {
     fail Malformed { message: "it has over {max_volumes} volumes" }
@@ -94,7 +95,7 @@ fn from_file(file: MapFile) -> ValveMap {
 
   var valves = List<Valve>(), valve_numbers = Map<Text, Size>()
   for number, entry in file.valves {
-    invariant valves.size == number
+    invariant valves.size == number and are_well_formed(file.valves[..number], file.volumes)
     invariant every at, valve in valves { stands_for(valve, file.valves[at], file.volumes) }
     invariant every at, valve in valves { valve_numbers.get(valve.name) == at }
 
@@ -159,6 +160,41 @@ spec fn lists_valves_by_volume(
 // Volumes have to be declared, or a misspelled one would be a dead end that hides a real path.
 fn volume_number(volumes: [Name], name: Name) -> Size {
   volumes.find(name) else fail Malformed { message: "{name} isn't one of its volumes" }
+}
+
+// The limits are spelled out, so that a slip in their constants doesn't change this too.
+spec fn MapFile.is_well_formed(self) -> Bool {
+  @volumes.size <= 1_000
+    and @valves.size <= 1_000
+    and has_no_repeats(@volumes)
+    and @volumes.has(@mixture_tank)
+    and @volumes.has(@still)
+    and @volumes.has(@pump_exhaust)
+    and @mixture_tank != @still
+    and @mixture_tank != @pump_exhaust
+    and @still != @pump_exhaust
+    and are_well_formed(@valves, @volumes)
+}
+
+// Whether each valve has a name of its own, and joins two different volumes that are listed.
+spec fn are_well_formed(entries: [ValveEntry], volumes: [Name]) -> Bool {
+  every at, entry in entries {
+    volumes.has(entry.joins[0])
+      and volumes.has(entry.joins[1])
+      and entry.joins[0] != entry.joins[1]
+      and every earlier in 0..at { entries[earlier].name != entry.name }
+  }
+}
+
+// Whether the numbers stand for the names that the file gave, and each name has just one.
+spec fn ValveMap.stands_for(self, file: MapFile) -> Bool {
+  @volumes == file.volumes
+    and has_no_repeats(@volumes)
+    and @volumes[@mixture_tank] == file.mixture_tank
+    and @volumes[@still] == file.still
+    and @volumes[@pump_exhaust] == file.pump_exhaust
+    and @valves.size == file.valves.size
+    and every at, valve in @valves { stands_for(valve, file.valves[at], file.volumes) }
 }
 
 spec fn has_no_repeats(names: [Name]) -> Bool {
