@@ -23,6 +23,17 @@ pub type Accepted {
 pub data Rejection { hazard: Hazard, map: ValveMap }
 
 pub fn judge(recipe_file: [u8], map_file: [u8]) -> Verdict {
+  // A file is blamed just when it can't be read, and the recipe is read first.
+  claim (result is :bad_recipe(_)) == (recipe.parse(recipe_file) fails)
+  claim (result is :bad_valve_map(_))
+    == ((recipe.parse(recipe_file) succeeds) and (valve_map.parse(map_file) fails))
+
+  // If both can be read, every safe recipe is accepted, and no unknown valve is passed over.
+  claim if recipe.parse(recipe_file) returns written and valve_map.parse(map_file) returns plant {
+    (result is :accepted(_)) == is_acceptable(written.steps, plant)
+      and (result is :unknown_valves(_)) == not safety.names_known_valves(written.steps, plant)
+  }
+
   claim if result is :accepted(accepted) {
     accepted.recipe_file == recipe_file
       and accepted.map_file == map_file
