@@ -30,6 +30,7 @@ data Outlet { valve: Size, visit: Size }
 
 // Returns one of the shortest open chains, searching breadth first from the exhaust.
 pub fn find_leak(map: ValveMap, open: BitSet) -> Chain? {
+  claim terminates
   claim if result is some(chain) { chain.vents_mixture(map) and chain.is_open(open) }
   claim if result is none {
     every chain: Chain { not (chain.vents_mixture(map) and chain.is_open(open)) }
@@ -44,6 +45,12 @@ pub fn find_leak(map: ValveMap, open: BitSet) -> Chain? {
     invariant seen.has(map.pump_exhaust) and are_visited(seen, visits)
     invariant every at in 0..next { is_explored(visits[at].volume, seen, map, open) }
 
+    // No volume is visited twice, so the search ends.
+    invariant visits.all_distinct(visit => visit.volume)
+    decreases map.volumes.size - next
+
+    proof pigeonhole_in_range(visits, visit => visit.volume, 0, map.volumes.size)
+
     volume = visits[next].volume
     if volume == map.mixture_tank or volume == map.still {
       return trace_back(visits, next, map, open)
@@ -54,6 +61,7 @@ pub fn find_leak(map: ValveMap, open: BitSet) -> Chain? {
       invariant leads_to_exhaust(visits, map, open)
       invariant seen.has(map.pump_exhaust) and are_visited(seen, visits)
       invariant every at in 0..next { is_explored(visits[at].volume, seen, map, open) }
+      invariant visits.all_distinct(visit => visit.volume)
       invariant every valve in map.valves_at[volume][..done] { is_crossed(valve, seen, map, open) }
 
       valve = map.valves[number]

@@ -23,6 +23,10 @@ pub type Accepted {
 pub data Rejection { hazard: Hazard, map: ValveMap }
 
 pub fn judge(recipe_file: [u8], map_file: [u8]) -> Verdict {
+  // Every upload gets a verdict.
+  claim terminates
+  claim never panics
+
   // A file is blamed just when it can't be read, and the recipe is read first.
   claim (result is :bad_recipe(_)) == (recipe.parse(recipe_file) fails)
   claim (result is :bad_valve_map(_))
