@@ -11,13 +11,18 @@ pub type Verdict =
   | bad_recipe(Text)
   | bad_valve_map(Text)
 
-// Only `judge` makes one, so whoever holds it has two files that passed together.
+// Whoever holds one has two files that pass together, whichever function made it.
 pub type Accepted {
   pub readonly name: Name,
   pub readonly step_count: Size,
   pub readonly recipe_file: List<u8>,
   pub readonly map_file: List<u8>,
 }
+  claim recipe.parse(@recipe_file) returns written
+    and valve_map.parse(@map_file) returns plant
+    and is_acceptable(written.steps, plant)
+    and @name == written.name
+    and @step_count == written.steps.size
 
 // The map gives the names of the valves and volumes in the hazard.
 pub data Rejection { hazard: Hazard, map: ValveMap }
