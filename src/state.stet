@@ -1,4 +1,6 @@
 // The stored data, and the rules that it follows.
+import codec
+import sha256
 import server/attachments
 import server/saved_state { Tx }
 import server/store
@@ -10,6 +12,14 @@ pub data Review {
   accepted_at: Moment,
   recipe: attachments.File,
   valve_map: attachments.File,
+}
+
+// Whether this id was made from the two files, in this order. `archive` makes an id from the bytes
+// that were reviewed, and this starts from the hashes of what was written to disk, so keep the two
+// apart.
+fn Review.has_files_of(self, id: Str) -> Bool {
+  hashes = codec.from_hex(@recipe.sha256 + @valve_map.sha256) else return false
+  codec.hex(sha256.sha256(hashes)[..16]) == id
 }
 
 pub data ReviewIndexes { pub accepted_at: store.Index<Moment> }
@@ -36,5 +46,12 @@ pub State is saved_state.Stored {
     only_added = reviews.all_old_rows(before.reviews, _ => false)
     kept_reviews = tx.keeps_rule("an accepted review is never changed or removed", only_added)
     proved require kept_reviews
+
+    // This can't be proved, since `attachments` claims nothing about a file's hash.
+    has_own_files = reviews.all_changes(before.reviews, (id, _, row) => {
+      if row is some(review) { review.has_files_of(id) } else { true }
+    })
+
+    tx.guard_rule("a review holds the two files that its id was made from", has_own_files)
   }
 }
