@@ -4,7 +4,7 @@ import sha256
 import server/attachments
 import server/rules
 import ./review { Accepted }
-import ./state { database, Review }
+import ./state { database, Review, State }
 
 // There are no accounts, so every file counts against one quota.
 const quota_owner = "plant"
@@ -13,6 +13,12 @@ const quota_owner = "plant"
 pub data Saved { id: Text, review: Review, is_new: Bool }
 
 pub fn save(accepted: Accepted) -> Saved {
+  // The one row that it may add has the id of these files, and `State.rules` ties that id to the
+  // files that the row holds.
+  claim before add_once(_, id, row) {
+    id == id_of(accepted) and row.name == accepted.name and row.step_count == accepted.step_count
+  }
+
   id = id_of(accepted)
   contents: [[u8]; 2] = [accepted.recipe_file, accepted.map_file]
   attachments.create_many(
@@ -22,8 +28,10 @@ pub fn save(accepted: Accepted) -> Saved {
     contents,
     database,
     (state, tx, files) => {
-      if state.reviews.get(id) is some(earlier) {
-        return Saved { id, review: earlier, is_new: false }
+      // The change leaves the review that it returns under that id, and touches no other row.
+      claim if succeeds { result.id == id and state.reviews.row(id) == result.review }
+      claim every other: Text {
+        if other != id { state.reviews.row(other) == (old state).reviews.row(other) }
       }
 
       [recipe, valve_map] = files else panic("two files were given")
@@ -35,10 +43,24 @@ pub fn save(accepted: Accepted) -> Saved {
         valve_map,
       }
 
-      state.reviews.insert(id, row)
-      Saved { id, review: row, is_new: true }
+      add_once(edit state, id, row)
     },
   )
+}
+
+fn add_once(edit state: State, id: Str, row: Review) -> Saved {
+  claim result.id == id and state.reviews.row(id) == result.review
+  claim result.is_new == ((old state).reviews.row(id) is none)
+  claim if result.is_new {
+    result.review == row and state.reviews.differs_only_at((old state).reviews, id)
+  } else {
+    identical(state, old state)
+  }
+
+  if state.reviews.get(id) is some(earlier) { return Saved { id, review: earlier, is_new: false } }
+
+  state.reviews.insert(id, row)
+  Saved { id, review: row, is_new: true }
 }
 
 // The id comes from the files, so that an upload that's sent again isn't stored twice. Each is

@@ -16,6 +16,26 @@ import ./state { database }
 // Only `archive.save` stores a pair of files, and it takes only an upload that was accepted.
 claim never uses attachments.create_many except [archive.save]
 
+// Nothing else changes the store, so nothing can make up a review from files that are already
+// there. `attend` is the library's upkeep.
+claim never uses saved_state.Store except [
+  archive.save,
+  saved_state.Database.read,
+  saved_state.Database.state,
+  saved_state.Database.upload_folder,
+  saved_state.Database.open,
+  saved_state.Database.attend,
+]
+
+// Nothing else writes or removes a file, so a review's files can't be changed behind its back.
+claim never uses files except [
+  files.read,
+  archive.save,
+  saved_state.Database.open,
+  saved_state.Database.attend,
+  system.private_file_modes,
+]
+
 fn add_routes(edit router: http.Router<()>) {
   routes.add_routes(edit router)
   router.health("/healthz", () => true)
