@@ -20,6 +20,9 @@ pub data Step {
 }
 
 pub fn parse(file: [u8]) -> Recipe {
+  claim terminates
+  claim never panics
+
   // A recipe is read as it was written, and is refused just when it is malformed.
   claim if json.decode_strict<Recipe>(file) returns written {
     if is_well_formed(written.steps) { succeeds and result == written } else { fails }

@@ -25,7 +25,8 @@ pub type Accepted {
     and @step_count == written.steps.size
 
 // The map gives the names of the valves and volumes in the hazard.
-pub data Rejection { hazard: Hazard, map: ValveMap }
+pub type Rejection { pub readonly hazard: Hazard, pub readonly map: ValveMap }
+  claim if @hazard.danger is :leak(chain) { chain.vents_mixture(@map) }
 
 pub fn judge(recipe_file: [u8], map_file: [u8]) -> Verdict {
   // Every upload gets a verdict.

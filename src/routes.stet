@@ -8,7 +8,7 @@ import server/rate
 import server/verbs { Verbs }
 import ./archive
 import ./documents { Name }
-import ./review { Rejection }
+import ./review { Rejection, Verdict }
 import ./state { database, Review }
 
 const max_upload_bytes = 2_000_000
@@ -69,9 +69,52 @@ type Uploads {}
 Uploads is http.Limit { rate = rate.Rate { name: "uploads", n: 600, per: 10m } }
 
 fn upload(_: Anyone<Uploads>, request: Request, form: multipart.Form) -> Response {
+  // What's stored is the form's two files, each in its own place.
+  claim before archive.save(accepted) {
+    accepted.recipe_file == file_in(form, "recipe")
+      and accepted.map_file == file_in(form, "valve_map")
+  }
+
+  // The reply is the one for the verdict on those files.
+  claim before reply_to(verdict) {
+    identical(verdict, review.judge(file_in(form, "recipe"), file_in(form, "valve_map")))
+  }
+
+  claim if succeeds { last reply_to returned reply and identical(reply, result) }
+
   recipe_file = file_in(form, "recipe")
   map_file = file_in(form, "valve_map")
-  match request.compute(() => review.judge(recipe_file, map_file)) {
+  reply_to(request.compute(() => review.judge(recipe_file, map_file)))
+}
+
+// An accepted upload is stored first.
+fn reply_to(verdict: Verdict) -> Response {
+  // Only storing can fail, and an engineer is told "accepted" only once it's done.
+  claim if fails { verdict is :accepted(_) }
+  claim if succeeds and verdict is :accepted(_) {
+    any archive.save returned saved {
+      result.status == if saved.is_new { 201 } else { 200 }
+    }
+  }
+
+  claim if succeeds and verdict is :rejected(rejection) {
+    result.status == 422
+      and result.bytes() is some(body)
+      and json.try_decode<UnsafeReply>(body) is some(reply)
+      and reply.reports(rejection)
+  }
+
+  claim if succeeds and verdict is :unknown_valves(names) {
+    result.status == 422
+      and result.bytes() is some(body)
+      and json.try_decode<UnknownValvesReply>(body) is some(reply)
+      and reply.error == "unknown_valves"
+      and reply.valves == names
+  }
+
+  claim if succeeds and verdict is :bad_recipe(_) | :bad_valve_map(_) { result.status == 400 }
+
+  match verdict {
     :accepted(accepted) => {
       saved = archive.save(accepted)
       http.json_of(if saved.is_new { 201 } else { 200 }, review_reply(saved.id, saved.review))
@@ -93,7 +136,11 @@ fn file_in(form: multipart.Form, field: Literal) -> [u8] {
 }
 
 // A refusal's body begins with the same two fields as the server's other errors.
-fn refuse<T: Json>(status: u16, body: T) -> Response { http.json(status, json.encode(body)) }
+fn refuse<T: Json>(status: u16, body: T) -> Response {
+  claim result.status == status and result.bytes() == json.encode(body).bytes
+
+  http.json(status, json.encode(body))
+}
 
 data MalformedReply is Json { error: Text, message: Text }
 data UnknownValvesReply is Json { error: Text, message: Text, valves: List<Name> }
@@ -106,7 +153,22 @@ data UnsafeReply is Json {
   volumes: List<Name> = [],
 }
 
+// Whether the reply has the hazard's step, and the map's names for its chain, in order.
+spec fn UnsafeReply.reports(self, rejection: Rejection) -> Bool {
+  @step == rejection.hazard.step and match rejection.hazard.danger {
+    :leak(chain) => @error == "mixture_to_exhaust"
+      and @valves.size == chain.valves.size
+      and @volumes.size == chain.volumes.size
+      and (every at, valve in chain.valves { @valves[at] == rejection.map.valves[valve].name })
+      and every at, volume in chain.volumes { @volumes[at] == rejection.map.volumes[volume] }
+    :early_heater => @error == "early_heater" and @valves.is_empty() and @volumes.is_empty()
+  }
+}
+
 fn unsafe_reply(rejection: Rejection) -> UnsafeReply {
+  claim never panics
+  claim result.reports(rejection)
+
   (map, step) = (rejection.map, rejection.hazard.step)
   match rejection.hazard.danger {
     :leak(chain) => {

@@ -54,6 +54,9 @@ pub fn ValveMap.valve_number(self, name: Str) -> Size {
 }
 
 pub fn parse(file: [u8]) -> ValveMap {
+  claim terminates
+  claim never panics
+
   // A map is read as it was written, and is refused just when it is malformed.
   claim if json.decode_strict<MapFile>(file) returns written {
     if written.is_well_formed() { succeeds and result.stands_for(written) } else { fails }
