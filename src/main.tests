@@ -1,8 +1,12 @@
 // These tests run the real server on a simulated network, disk and clock.
+import arrays
+import json
 import multipart
+import random
 import tasks
 import server/scenarios { Reply, anonymous, power_loss, start, wait }
 import ./samples { plant, recipe_file }
+import ./small_plants { Pipe, Place, distance_to_exhaust, map_file }
 
 with scenarios
 
@@ -63,6 +67,123 @@ test "an early heater is rejected with its step, and nothing is stored" {
     expect reply.status() == 422 and reply.text_at("error") == "early_heater"
     expect reply.int_at("step") == 2 and reply.json_at("valves") == "[]"
     expect stored_count() == 0
+  })
+}
+
+test "a leak from the still is named from the still, and ahead of that step's early heater" {
+  with_server(() => {
+    steps = [`{"open": ["V4"]}`, `{}`, `{"open": ["V5"]}`, `{"open": ["V2"], "still_heater": "on"}`]
+    reply = upload(recipe_file(steps))
+    expect reply.status() == 422 and reply.text_at("error") == "mixture_to_exhaust"
+    expect reply.int_at("step") == 4
+    expect reply.json_at("valves") == `["V2","V5","V4"]`
+    expect reply.json_at("volumes") == `["still","inlet","pump line","exhaust"]`
+    expect reply.text_at("message") == "Step 4 opens still to the pump exhaust through V2, V5, V4."
+  })
+}
+
+type Move = leave | open | close
+
+// What a step does to each valve and to the heater, and whether it records condensation.
+data DrawnStep { moves: [Move; 8], heats: Bool?, condenses: Bool }
+
+fn DrawnStep.json(self, valve_count: Size) -> Text {
+  valves = List.filled_by(valve_count, at => (@moves[at], "V{at}"))
+  var step = json.object()
+    .put("open", valves.filter(valve => valve.0 is :open).map(valve => valve.1[..]))
+    .put("close", valves.filter(valve => valve.0 is :close).map(valve => valve.1[..]))
+    .put("condensation_complete", @condenses)
+  if @heats is some(is_on) {
+    step = step.put("still_heater", if is_on { "on" } else { "off" })
+  }
+
+  step.finish()
+}
+
+// Follows the reply's chain as an engineer would, by its names. `open` has the open valves' pipes.
+fn expect_leak(reply: Reply, step: Int, open: Map<Text, Pipe>, distance: Int) {
+  expect reply.status() == 422 and reply.text_at("error") == "mixture_to_exhaust"
+  expect reply.int_at("step") == step
+
+  valves = json.decode<List<Text>>(reply.json_at("valves"))
+  volumes = json.decode<List<Place>>(reply.json_at("volumes"))
+  expect valves.size == distance and volumes.size == distance + 1
+  expect volumes[0] is :tank | :still and volumes[distance] is :exhaust
+  for at, valve in valves {
+    (from, to) = (volumes[at], volumes[at + 1])
+    expect open.get(valve) is some(pipe) and (pipe == (from, to) or pipe == (to, from))
+  }
+
+  expect reply.text_at("message")
+    == "Step {step} opens {volumes[0].name} to the pump exhaust through {valves.join(", ")}."
+}
+
+// Uploads the recipe, and expects the reply that SPEC.md gives it. Returns whether it's stored.
+fn upload_and_check(pipes: [Pipe], steps: [DrawnStep]) -> Bool {
+  written = steps.map(step => step.json(pipes.size))
+  recipe = recipe_file(written.map(step => step[..]))
+  reply = upload(recipe, map_file(pipes))
+
+  var open = Map<Text, Pipe>(), heats = false, is_condensed = false
+  for at, step in steps {
+    for number, pipe in pipes {
+      if step.moves[number] is :open { open["V{number}"] = pipe }
+      if step.moves[number] is :close { _ = open.swap_remove("V{number}") }
+    }
+
+    heats = step.heats else heats
+    is_condensed = is_condensed or step.condenses
+    if distance_to_exhaust(open.values()) is some(distance) {
+      expect_leak(reply, at + 1, open, distance)
+      return false
+    }
+
+    if heats and not is_condensed {
+      expect reply.status() == 422 and reply.text_at("error") == "early_heater"
+      expect reply.int_at("step") == at + 1
+      expect reply.json_at("valves") == "[]" and reply.json_at("volumes") == "[]"
+      expect reply.text_at("message")
+        == "Step {at + 1} heats the still before condensation is recorded as complete."
+      return false
+    }
+  }
+
+  expect reply.status() == 201 and reply.int_at("step_count") == steps.size
+  expect serves(reply.text_at("id"), recipe, map_file(pipes))
+  true
+}
+
+// Up to 8 valves, between any two places.
+fn draw_pipes(edit rng: random.Rng) -> List<Pipe> {
+  List.filled_by(3 + rng.below(6), _ => {
+    var places = copy Place.all
+    rng.shuffle(edit places)
+    (places[0], places[1])
+  })
+}
+
+// Most steps move only a valve or two, so that a danger can come late, or not at all.
+fn draw_steps(edit rng: random.Rng) -> List<DrawnStep> {
+  condensed_at = rng.below(8)
+  List.filled_by(1 + rng.below(8), at => DrawnStep {
+    moves: arrays.map([0; 8], _ => match rng.below(6) {
+      0 => Move.open
+      1 => Move.close
+      else => Move.leave
+    }),
+    heats: if rng.below(4) == 0 { rng.below(2) == 0 } else { none },
+    condenses: at == condensed_at,
+  })
+}
+
+test "on any small plant, the reply agrees with a plain model" (seed: u64) {
+  with_server(() => {
+    var rng = random.new(seed), accepted_count = 0
+    for _ in 0..10 {
+      if upload_and_check(draw_pipes(edit rng), draw_steps(edit rng)) { accepted_count += 1 }
+    }
+
+    expect stored_count() == accepted_count
   })
 }
 

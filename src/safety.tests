@@ -1,4 +1,4 @@
-import json
+import ./small_plants { Pipe, distance_to_exhaust, map_file }
 import ./recipe { Switch }
 import ./samples { plant }
 
@@ -44,41 +44,13 @@ test "the earlier danger is reported, and the leak if they tie" {
     is some(Hazard { step: 1, danger: :leak(_) })
 }
 
-type Place = tank | still | exhaust | left | middle | right
-type Pipe = (Place, Place)
 type Action = open(u8) | close(u8) | heat(Bool) | condense
-
-// How many valves the mixture has to pass to reach the exhaust, by spreading it a valve at a time.
-fn distance_to_exhaust(open_pipes: [Pipe]) -> Int? {
-  var filled: List<Place> = [:tank, :still]
-  for distance in 1..Place.all.size {
-    before = copy filled
-    for (a, b) in open_pipes {
-      if before.has(a) { filled.push_unique(b) }
-      if before.has(b) { filled.push_unique(a) }
-    }
-
-    if filled.has(:exhaust) { return distance }
-  }
-
-  none
-}
-
-fn map_of(pipes: [Pipe]) -> ValveMap {
-  valves = List.filled_by(pipes.size, at => {
-    json.object().put("name", "V{at}").put("joins", [pipes[at].0.name, pipes[at].1.name]).finish()
-  })
-
-  roles = `"mixture_tank": "tank", "still": "still", "pump_exhaust": "exhaust"`
-  volumes = `"volumes": ["left", "exhaust", "tank", "middle", "still", "right"]`
-  valve_map.parse("\{{roles}, {volumes}, \"valves\": [{valves.join(", ")}]}")
-}
 
 test "any plant and recipe agree with a plain model" (drawn: [Pipe; 8], actions: List<Action>) {
   pipes = drawn.filter(((a, b)) => a != b)
   if pipes.is_empty() { return }
 
-  map = map_of(pipes)
+  map = valve_map.parse(map_file(pipes))
   var steps = List<Step>(), open_pipes = Map<Int, Pipe>(), heats = false, is_condensed = false
   for action in actions {
     match action {
