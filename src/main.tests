@@ -4,7 +4,7 @@ import json
 import multipart
 import random
 import tasks
-import server/scenarios { Reply, anonymous, power_loss, start, wait }
+import server/scenarios { Reply, TestClient, anonymous, power_loss, start, wait }
 import ./samples { plant, recipe_file }
 import ./small_plants { Pipe, Place, distance_to_exhaust, map_file }
 
@@ -12,18 +12,20 @@ with scenarios
 
 fn with_server(scenario: fn()) { scenarios.run(main, scenario) }
 
-fn post_form(parts: [multipart.Part]) -> Reply {
+fn post_form(parts: [multipart.Part], client: TestClient = anonymous()) -> Reply {
   form = multipart.encode(parts)
-  anonymous()
-    .with_header("content-type", form.content_type)
+  client.with_header("content-type", form.content_type)
     .call_with_bytes("POST", "/reviews", form.body)
 }
 
-fn upload(recipe: Str, map: Str = plant) -> Reply {
-  post_form([
-    :file("recipe", "recipe.json", "application/json", recipe),
-    :file("valve_map", "map.json", "application/json", map),
-  ])
+fn upload(recipe: Str, map: Str = plant, client: TestClient = anonymous()) -> Reply {
+  post_form(
+    [
+      :file("recipe", "recipe.json", "application/json", recipe),
+      :file("valve_map", "map.json", "application/json", map),
+    ],
+    client,
+  )
 }
 
 // Each number gives a different file.
@@ -306,5 +308,75 @@ test "whatever fails, an acknowledged review is kept whole, and a retry doesn't 
     }
 
     expect stored_count() == 2
+  })
+}
+
+// Returns a name of this many bytes, which ends in a letter that takes two.
+fn name_of_size(size: Size) -> Text { "x".repeat(size - 2) + "ü" }
+
+test "a recipe, a valve and a volume may each have a name of 1 or 200 bytes" {
+  name = each(Text("x"), name_of_size(200))
+  with_server(() => {
+    expect upload(safe_recipe().replace("Cooldown 0", name)).text_at("name") == name
+
+    map = plant.replace("V4", name).replace("pump line", name)
+    leak = upload(recipe_file([`{"open": ["V3", "V4"]}`]).replace("V4", name), map)
+    expect leak.text_at("valves.1") == name and leak.text_at("volumes.1") == name
+  })
+}
+
+test "a name of 0 or 201 bytes is refused, wherever it is" {
+  name = each(Text(""), name_of_size(201))
+  with_server(() => {
+    for recipe in [
+      safe_recipe().replace("Cooldown 0", name),
+      recipe_file([`{"open": ["V1"]}`]).replace("V1", name),
+      recipe_file([`{"close": ["V1"]}`]).replace("V1", name),
+    ] {
+      reply = upload(recipe)
+      expect reply.status() == 400 and reply.text_at("error") == "bad_recipe"
+    }
+
+    for map in [plant.replace("V5", name), plant.replace("inlet", name)] {
+      reply = upload(safe_recipe(), map)
+      expect reply.status() == 400 and reply.text_at("error") == "bad_valve_map"
+    }
+
+    expect stored_count() == 0
+  })
+}
+
+test "an upload may have 2,000,000 bytes, counting the form's own" {
+  with_server(() => {
+    recipe = safe_recipe()
+    form = multipart.encode([
+      :file("recipe", "recipe.json", "application/json", recipe),
+      :file("valve_map", "map.json", "application/json", plant),
+    ])
+
+    room = 2_000_000 - form.body.size
+    expect upload(recipe + " ".repeat(room + 1)).status() == 413
+    expect upload(recipe + " ".repeat(room)).status() == 201
+  })
+}
+
+test "an address gets 429 after 600 uploads in 10 minutes, and holds up nobody else" {
+  // Behind a proxy, this header gives a client's address.
+  busy = anonymous().with_header("x-forwarded-for", "192.0.2.1")
+  other = anonymous().with_header("x-forwarded-for", "192.0.2.2")
+  scenarios.run(main, settings: ["STET_BEHIND_PROXY=http", "HOSTS=127.0.0.1"], () => {
+    leaky = recipe_file([`{"open": ["V3", "V4"]}`])
+    for _ in 0..599 { expect upload(leaky, client: busy).status() == 422 }
+    id = upload(safe_recipe(), client: busy).text_at("id")
+
+    expect upload(safe_recipe(1), client: busy).status() == 429
+    expect busy.get("/reviews/{id}/recipe").body == safe_recipe()
+    expect stored_count() == 1
+    expect upload(safe_recipe(2), client: other).status() == 201
+
+    wait(9m)
+    expect upload(safe_recipe(1), client: busy).status() == 429
+    wait(2m)
+    expect upload(safe_recipe(1), client: busy).status() == 201
   })
 }
