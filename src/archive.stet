@@ -9,6 +9,13 @@ import ./state { database, Review, State }
 // There are no accounts, so every file counts against one quota.
 const quota_owner = "plant"
 
+const max_reviews = 50_000
+
+pub const quota = attachments.Options {
+  max_bytes_per_owner: 1 << 30,
+  max_files_per_owner: 2 * max_reviews,
+}
+
 // `is_new` is false if the same two files had been accepted before.
 pub data Saved { id: Text, review: Review, is_new: Bool }
 

@@ -4,7 +4,9 @@ import json
 import multipart
 import random
 import tasks
-import server/scenarios { Reply, TestClient, anonymous, power_loss, start, wait }
+import server/scenarios {
+  Reply, TestClient, anonymous, count_files_containing, power_loss, set_disk_fault, start, wait,
+}
 import ./samples { plant, recipe_file }
 import ./small_plants { Pipe, Place, distance_to_exhaust, map_file }
 
@@ -378,5 +380,82 @@ test "an address gets 429 after 600 uploads in 10 minutes, and holds up nobody e
     expect upload(safe_recipe(1), client: busy).status() == 429
     wait(2m)
     expect upload(safe_recipe(1), client: busy).status() == 201
+  })
+}
+
+// Runs the server with a quota that a test can fill. slow/full.stet fills the real one.
+fn with_quota(quota: attachments.Options, scenario: fn()) {
+  scenarios.run(() => {
+    serve(quota) catch _ { return 1 }
+    0
+  }, scenario)
+}
+
+const files_for_two = attachments.Options { ..archive.quota, max_files_per_owner: 4 }
+
+test "the real quota is 1 GiB, in the files of 50,000 reviews" {
+  expect archive.quota.max_bytes_per_owner == 1_073_741_824
+  expect archive.quota.max_files_per_owner == 100_000
+}
+
+fn fill_and_expect_refusal(status: Int, code: Str) {
+  // An upload that isn't stored takes no room.
+  leaky = recipe_file([`{"open": ["V3", "V4"]}`])
+  first = upload(safe_recipe(0))
+  expect upload(leaky).status() == 422 and upload(safe_recipe(0)).status() == 200
+  last = upload(safe_recipe(1))
+  expect last.status() == 201
+
+  for _ in 0..2 {
+    refused = upload(safe_recipe(2))
+    expect refused.status() == status and refused.text_at("error") == code
+
+    // Everything else still works, and no review makes way for the new one.
+    expect upload(leaky).text_at("error") == "mixture_to_exhaust"
+    again = upload(safe_recipe(1))
+    expect again.status() == 200 and again.body == last.body
+    expect stored_count() == 2
+    expect serves(first.text_at("id"), safe_recipe(0))
+      and serves(last.text_at("id"), safe_recipe(1))
+
+    power_loss()  // The count has to outlast it.
+    start([])
+  }
+}
+
+test "once the files fill the quota, a new review gets 403" {
+  room = 2 * (safe_recipe().size + plant.size)
+  bytes_for_two = attachments.Options { ..archive.quota, max_bytes_per_owner: room }
+  with_quota(bytes_for_two, () => fill_and_expect_refusal(403, "over_quota"))
+}
+
+test "once there are too many reviews, a new one gets 507" {
+  with_quota(files_for_two, () => fill_and_expect_refusal(507, "too_many_files"))
+}
+
+test "when engineers race for the last room, just one of them gets it" {
+  with_quota(files_for_two, () => {
+    expect upload(safe_recipe(3)).status() == 201
+    replies = simulate(only: [], () => tasks.map_index(3, number => upload(safe_recipe(number))))
+    expect replies.map(reply => reply.status()).sorted() == [201, 507, 507]
+    expect stored_count() == 2
+    for number, reply in replies {
+      if reply.status() == 201 { expect serves(reply.text_at("id"), safe_recipe(number)) }
+    }
+  })
+}
+
+test "on a full disk, a new review gets 507 and leaves nothing behind" {
+  with_server(() => {
+    kept = upload(safe_recipe(0))
+    set_disk_fault(:full)
+    expect upload(safe_recipe(1)).status() == 507
+    expect upload(recipe_file([`{"open": ["V3", "V4"]}`])).status() == 422
+    expect stored_count() == 1 and serves(kept.text_at("id"), safe_recipe(0))
+
+    set_disk_fault(:ok)
+    wait(1m)
+    expect count_files_containing("Cooldown 1") == 0
+    expect serves(upload(safe_recipe(1)).text_at("id"), safe_recipe(1))
   })
 }
