@@ -27,6 +27,13 @@ pub fn save(accepted: Accepted) -> Saved {
   }
 
   id = id_of(accepted)
+
+  // A repeat writes nothing, so it's answered even when the disk is full. Two first uploads can
+  // both get past this, which `add_once` settles.
+  if database.state().reviews.get(id) is some(earlier) {
+    return Saved { id, review: earlier, is_new: false }
+  }
+
   contents: [[u8]; 2] = [accepted.recipe_file, accepted.map_file]
   attachments.create_many(
     rules.no_caller(),

@@ -459,3 +459,29 @@ test "on a full disk, a new review gets 507 and leaves nothing behind" {
     expect serves(upload(safe_recipe(1)).text_at("id"), safe_recipe(1))
   })
 }
+
+test "on a full disk, files that are already stored still get their review" {
+  with_server(() => {
+    first = upload(safe_recipe())
+    set_disk_fault(:full)
+    expect upload(safe_recipe(1)).status() == 507
+    again = upload(safe_recipe())
+    expect again.status() == 200 and again.body == first.body
+  })
+}
+
+test "whatever fails, a repeat is told of a review only once it's safely stored" {
+  with_server(() => {
+    replies = simulate(() => tasks.map_index(2, _ => upload(safe_recipe())))
+    power_loss()
+    start([])
+    for reply in replies {
+      if reply.end is :status(200) | :status(201) {
+        expect anonymous().get("/reviews/{reply.text_at("id")}").body == reply.body
+        expect serves(reply.text_at("id"), safe_recipe())
+      }
+    }
+
+    expect stored_count() <= 1
+  })
+}
