@@ -1,0 +1,87 @@
+// Fills the built server's real quota, once with 50,000 reviews and once with 1 GiB of files, and
+// checks what it answers then. README.md says how to run it.
+import exec
+import io
+import multipart
+import settings
+import tasks
+import web
+
+const plant: Str = embed "../example/valve-map.json"
+const data_folder: Literal = "tmp/full-data"
+
+fn start() -> exec.Child {
+  program = settings.program("PROGRAM") else panic("PROGRAM isn't set")
+  options = exec.Start {
+    output: :pipe,
+    error: :inherit,
+    overrides: exec.any_environment(),
+    settings: [
+      exec.EnvVar { name: "DATA", value: "{data_folder}" },
+      exec.EnvVar { name: "STET_BEHIND_PROXY", value: "http" },
+      exec.EnvVar { name: "HOSTS", value: "127.0.0.1" },
+    ],
+  }
+
+  :started(server) = exec.start(program, options) else panic("the server didn't start")
+  if Exec.stream(server, :output)?.next() is none { panic("the server didn't start") }
+  server
+}
+
+// A safe recipe that, with the map, takes this many bytes. Each number gives a different one.
+fn recipe_of(number: Int, pair_size: Size) -> Text {
+  recipe = "\{\"name\": \"Cooldown {number}\", \"steps\": [\{}]}"
+  recipe + " ".repeat(pair_size - plant.size - recipe.size)
+}
+
+// Uploads come from 200 addresses in turn, so that none of them reaches its rate limit.
+fn upload(api: web.Client, number: Int, pair_size: Size) -> web.Response {
+  recipe = recipe_of(number, pair_size)
+  form = multipart.encode([
+    :file("recipe", "r.json", "", recipe),
+    :file("valve_map", "m.json", "", plant),
+  ])
+
+  request = web.Request {
+    method: "POST",
+    headers: [("x-forwarded-for", "192.0.2.{number % 200 + 1}")],
+    body: :bytes(form.content_type, form.body),
+  }
+
+  :response(response) = api.send("/reviews", request) else panic("there was no response")
+  response
+}
+
+fn check(holds: Bool, what: Str) {
+  if not holds { panic("expected that {what}") }
+}
+
+// Expects room for exactly `count` reviews of this size, and then the status `refusal`.
+fn fill(api: web.Client, count: Size, pair_size: Size, refusal: u16) {
+  io.remove_tree("{data_folder}")  // in case an earlier run failed
+  var server = start()
+  began = Clock.monotonic()
+  statuses = tasks.map_index(count, max_tasks: 8, number => upload(api, number, pair_size).status)
+  check(statuses.all(status => status == 201), "there's room for every review")
+  Console.print("{count} reviews of {pair_size} bytes took {Clock.monotonic() - began}")
+
+  _ = exec.stop(server, :kill, 0s)
+  server = start()
+  check(upload(api, count, 512).status == refusal, "even a small review is refused")
+  for number in [0, count - 1] {
+    again = upload(api, number, pair_size)
+    check(again.status == 200, "a stored review is still found")
+    id = again.json().at("id").text()
+    check(api.get("/reviews/{id}/recipe").text() == recipe_of(number, pair_size), "it's whole")
+  }
+
+  check(exec.stop(server, :term, 10s) is :exited(0), "the server stops cleanly")
+  io.remove_tree("{data_folder}")
+}
+
+fn main() {
+  url = settings.url("URL") else panic("URL isn't set")
+  api = web.Client { site: web.site(url) }
+  fill(api, 1_024, 1 << 20, 403)
+  fill(api, 50_000, 512, 507)
+}
