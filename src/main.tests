@@ -5,7 +5,8 @@ import multipart
 import random
 import tasks
 import server/scenarios {
-  Reply, TestClient, anonymous, count_files_containing, power_loss, set_disk_fault, start, wait,
+  Reply, TestClient, anonymous, count_files_containing, count_writes_containing, power_loss,
+  set_disk_fault, start, wait,
 }
 import ./samples { plant, recipe_file }
 import ./small_plants { Pipe, Place, distance_to_exhaust, map_file }
@@ -227,6 +228,46 @@ test "an upload is a form with exactly one of each file" {
   })
 }
 
+test "the files are found by their fields, whatever else the form has" {
+  with_server(() => {
+    (recipe, leaky) = (safe_recipe(), recipe_file([`{"open": ["V3", "V4"]}`]))
+    reply = post_form([
+      :file("draft", "recipe", "application/json", leaky),
+      :file("valve_map", "../recipe.json", "text/html", plant),
+      :field("comment", "Please hurry"),
+      :file("recipe", "valve_map", "", recipe),
+    ])
+
+    expect reply.status() == 201 and serves(reply.text_at("id"), recipe)
+    expect count_writes_containing("Please hurry") == 0
+  })
+}
+
+test "nothing of a refused upload reaches the disk" {
+  (step, status) = each(
+    (`{"open": ["V3", "V4"]}`, 422),
+    (`{"still_heater": "on"}`, 422),
+    (`{"open": ["V9"]}`, 422),
+    (`{"opne": []}`, 400),
+  )
+
+  with_server(() => {
+    expect upload(recipe_file([step]).replace("Cooldown", "Refused")).status() == status
+    expect upload(safe_recipe()).status() == 201
+    expect count_writes_containing("Refused") == 0 and count_writes_containing("Cooldown") > 0
+  })
+}
+
+test "a recipe with an older one's name doesn't replace it" {
+  with_server(() => {
+    revised = safe_recipe().replace("V2", "V5")
+    (older, newer) = (upload(safe_recipe()), upload(revised))
+    expect newer.status() == 201 and newer.text_at("name") == older.text_at("name")
+    expect stored_count() == 2
+    expect serves(older.text_at("id"), safe_recipe()) and serves(newer.text_at("id"), revised)
+  })
+}
+
 test "the same files are one review, and another map makes another" {
   with_server(() => {
     first = upload(safe_recipe())
@@ -250,6 +291,29 @@ test "reviews are listed in pages, newest first" {
       and first.text_at("reviews.1.name") == "Cooldown 1"
     last = anonymous().get("/reviews?limit=2&from={first.text_at("next")}")
     expect last.text_at("reviews.0.name") == "Cooldown 0" and last.json_at("next") == "null"
+  })
+}
+
+test "a page has 50 reviews or up to 200, and paging misses none that were accepted together" {
+  with_server(() => {
+    replies = tasks.map_index(51, number => upload(safe_recipe(number)))
+    expect Set.of(replies.map(reply => reply.text_at("accepted_at"))).size < 51
+
+    expect stored_count() == 50
+    expect anonymous().get("/reviews?limit=200").int_at("reviews.size") == 51
+    for limit in [0, 201] {
+      expect anonymous().get("/reviews?limit={limit}").status() == 400
+    }
+
+    var listed = List<Text>(), from = ""
+    loop {
+      page = anonymous().get("/reviews?limit=2&from={from}")
+      for at in 0..page.int_at("reviews.size") { listed.push(page.text_at("reviews.{at}.id")) }
+      if page.json_at("next") == "null" { break }
+      from = page.text_at("next")
+    }
+
+    expect listed.sorted() == replies.map(reply => reply.text_at("id")).sorted()
   })
 }
 
