@@ -80,6 +80,8 @@ pub spec fn heats_early(done: [Step]) -> Bool {
 
 // A valve is as the latest step that mentions it left it, and is closed until one does.
 pub spec fn is_open_after(done: [Step], name: Name) -> Bool {
+  claim if result { done.any(step => step.open.has(name)) }
+
   last = done.last() else return false
   if last.mentions(name) { last.open.has(name) } else { is_open_after(done[..done.size - 1], name) }
 }
