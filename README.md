@@ -55,13 +55,32 @@ A refusal has an `error` and a `message`. An upload gets the first of these that
 
 ## What's proved, and what's tested
 
-Proved, for every recipe and map once their JSON has been read, whenever the review gives a verdict:
-- No step of an accepted recipe leaves an open path from the tank or the still to the exhaust.
-- In an accepted recipe, the heater is off at every step before the one that records condensation.
-- An accepted recipe names only valves that are in the map. A refusal for unknown valves lists all of them, and no others.
+**Proved** of the review, for any two files. The proofs start from what the library's JSON reader makes of them.
+- A review ends with a verdict, and doesn't panic, given enough time and memory.
+- A file is refused as malformed just when the JSON reader refuses it, or it breaks a rule on this page or in NOTES.md. Otherwise what's reviewed has the very steps, valves and volumes that were read.
+- A well-formed recipe is accepted with a well-formed map if, and only if, all three of these hold:
+  - No step leaves an open path from the tank or the still to the exhaust.
+  - The heater is off at every step before the one that records condensation.
+  - It names only valves that are in the map. If it doesn't, the refusal lists all of the unknown ones, and no others.
 - A step changes only the valves that it mentions, and leaves those as it says.
 - A recipe that's rejected as unsafe really is unsafe at the step given, and at no earlier one. A leak's chain is open at that step, and leads from the tank or the still to the exhaust.
 
-It's also proved that no route changes or removes a stored review, and the compiler checks that the function which stores reviews is only given accepted ones.
+**Proved** of an upload and the store, taking the store's library at its word:
+- The upload's handler answers with the verdict on the form's `recipe` and `valve_map`. It has the right status, and a 422 has the right `error`, `step`, `valves` and `volumes`, by name and in order.
+- Only a pair that's safe together can be given to `archive.save`, and the handler gives it the form's two files, each in its own place. The row that it adds has that pair's id, and the recipe's name and step count.
+- No route changes or removes a stored review.
 
-Only tested: reading the form and the JSON, and which files are refused as malformed; that a review always ends with a verdict; that a leak's chain is a shortest one; turning a verdict into its reply, including the chain's names; listing; and that the stored files are the reviewed ones, through crashes, disk faults and simultaneous uploads.
+**Checked by the compiler:** apart from the store's own opening and upkeep, only `archive.save` can change the store, or write or remove a file.
+
+**Checked at run time,** on every write, and not proved: a new review's id was made from the two files that it holds, in order. So a review that mixes two uploads' files, or swaps its own, isn't saved. This rests on 128 bits of SHA-256.
+
+**Only tested:**
+- Reading the form, and what the JSON reader refuses: bad syntax, unknown or repeated fields, and names that are empty or too long.
+- That a leak's chain is a shortest one, and that a leak is reported ahead of the same step's early heater.
+- Every `message`, the `error` of a 400, and the body of a 200 or a 201.
+- How ids are made, listing, and that downloads give the reviewed files, through crashes, disk faults and simultaneous uploads.
+- The limits on an upload's size and on the rate of uploads, and that the largest uploads are answered.
+- The refusals when the disk or the quota is full. The gate fills a small quota, and slow/full.stet fills the real one, which needs over 1 GiB of free disk:
+
+      stet build
+      PROGRAM=tmp/main PORT=8095 URL=http://127.0.0.1:8095 stet run slow/full.stet
