@@ -66,7 +66,7 @@ A refusal has an `error` and a `message`. An upload gets the first of these that
 - A recipe that's rejected as unsafe really is unsafe at the step given, and at no earlier one. A leak's chain is open at that step, and leads from the tank or the still to the exhaust.
 
 **Proved** of an upload and the store, taking the store's library at its word:
-- The upload's handler answers with the verdict on the form's `recipe` and `valve_map`. It has the right status, and a 422 has the right `error`, `step`, `valves` and `volumes`, by name and in order.
+- The upload's handler answers with the verdict on the form's `recipe` and `valve_map`. A refusal has the right status, and a 200 or a 201 comes only after `archive.save` has succeeded. A 422 has the right `error`, `step`, `valves` and `volumes`, by name and in order.
 - Only a pair that's safe together can be given to `archive.save`, and the handler gives it the form's two files, each in its own place. The row that it adds has that pair's id, and the recipe's name and step count.
 - No route changes or removes a stored review.
 
@@ -77,7 +77,7 @@ A refusal has an `error` and a `message`. An upload gets the first of these that
 **Only tested:**
 - Reading the form, and what the JSON reader refuses: bad syntax, unknown or repeated fields, and names that are empty or too long.
 - That a leak's chain is a shortest one, and that a leak is reported ahead of the same step's early heater.
-- Every `message`, the `error` of a 400, and the body of a 200 or a 201.
+- Every `message`, the `error` of a 400, and whether an accepted upload gets 200 or 201, and with what body.
 - How ids are made, listing, and that downloads give the reviewed files, through crashes, disk faults and simultaneous uploads.
 - The limits on an upload's size and on the rate of uploads, and that the largest uploads are answered.
 - The refusals when the disk or the quota is full. The gate fills a small quota, and slow/full.stet fills the real one, which needs over 1 GiB of free disk:

@@ -39,10 +39,11 @@ pub fn find_leak(map: ValveMap, open: BitSet) -> Chain? {
   var visits: List<Visit> = [Visit { volume: map.pump_exhaust, outlet: none }]
   var seen = BitSet.of([map.pump_exhaust]), next: Size = 0
   while next < visits.size {
-    // Every visit has an open way to the exhaust, so a leak that's found is real. Those before
-    // `next` are fully explored, so when none are left, no leak has been missed.
+    // Every visit has an open way to the exhaust, so a leak that's found is real.
     invariant next <= visits.size and leads_to_exhaust(visits, map, open)
     invariant seen.has(map.pump_exhaust) and are_visited(seen, visits)
+
+    // Those before `next` are fully explored, so when none are left, no leak has been missed.
     invariant every at in 0..next { is_explored(visits[at].volume, seen, map, open) }
 
     // No volume is visited twice, so the search ends.
@@ -61,7 +62,6 @@ pub fn find_leak(map: ValveMap, open: BitSet) -> Chain? {
       invariant leads_to_exhaust(visits, map, open)
       invariant seen.has(map.pump_exhaust) and are_visited(seen, visits)
       invariant every at in 0..next { is_explored(visits[at].volume, seen, map, open) }
-      invariant visits.all_distinct(visit => visit.volume)
       invariant every valve in map.valves_at[volume][..done] { is_crossed(valve, seen, map, open) }
 
       valve = map.valves[number]
