@@ -1,5 +1,4 @@
 // These tests run the real server on a simulated network, disk and clock.
-import arrays
 import json
 import multipart
 import random
@@ -90,7 +89,7 @@ test "a leak from the still is named from the still, and ahead of that step's ea
 type Move = leave | open | close
 
 // What a step does to each valve and to the heater, and whether it records condensation.
-data DrawnStep { moves: [Move; 8], heats: Bool?, condenses: Bool }
+data DrawnStep { moves: List<Move>, heats: Bool?, condenses: Bool }
 
 fn DrawnStep.json(self, valve_count: Size) -> Text {
   valves = List.filled_by(valve_count, at => (@moves[at], "V{at}"))
@@ -171,7 +170,7 @@ fn draw_pipes(edit rng: random.Rng) -> List<Pipe> {
 fn draw_steps(edit rng: random.Rng) -> List<DrawnStep> {
   condensed_at = rng.below(8)
   List.filled_by(1 + rng.below(8), at => DrawnStep {
-    moves: arrays.map([0; 8], _ => match rng.below(6) {
+    moves: List.filled_by(8, _ => match rng.below(6) {
       0 => Move.open
       1 => Move.close
       else => Move.leave
