@@ -4,8 +4,8 @@ import multipart
 import random
 import tasks
 import server/scenarios {
-  Reply, TestClient, anonymous, count_files_containing, count_writes_containing, power_loss,
-  set_disk_fault, start, wait,
+  Reply, TestClient, anonymous, count_files_containing, count_writes_containing, main_host,
+  power_loss, remove_file, set_disk_fault, start, wait,
 }
 import ./samples { plant, recipe_file }
 import ./small_plants { Pipe, Place, distance_to_exhaust, map_file }
@@ -546,5 +546,30 @@ test "whatever fails, a repeat is told of a review only once it's safely stored"
     }
 
     expect stored_count() <= 1
+  })
+}
+
+// Returns the path of the file on the server's disk that holds this upload.
+fn path_holding(upload: Str) -> Text {
+  paths = main_host().edit_disk(disk => {
+    disk.files.filter_map((path, held) => if held.starts_with(upload) { some(path) } else { none })
+  })
+
+  [path] = paths else panic("the upload is stored once")
+  path
+}
+
+test "a repeat isn't told that it's stored once the disk has lost its recipe" {
+  with_server(() => {
+    id = upload(safe_recipe()).text_at("id")
+    remove_file(path_holding(safe_recipe()))
+    expect anonymous().get("/reviews/{id}/recipe").status() == 503
+
+    again = upload(safe_recipe())
+    expect again.status() == 503 and again.text_at("error") == "unreadable_review"
+
+    // Any change to a file makes a new review.
+    spaced = safe_recipe() + " "
+    expect serves(upload(spaced).text_at("id"), spaced)
   })
 }
