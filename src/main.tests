@@ -4,8 +4,8 @@ import multipart
 import random
 import tasks
 import server/scenarios {
-  Reply, TestClient, anonymous, count_files_containing, count_writes_containing, main_host,
-  power_loss, remove_file, set_disk_fault, start, wait,
+  Reply, TestClient, anonymous, count_files_containing, count_writes_containing, kill, main_host,
+  power_loss, read_file_bytes, remove_file, set_disk_fault, start, wait, write_file,
 }
 import ./samples { plant, recipe_file }
 import ./small_plants { Pipe, Place, distance_to_exhaust, map_file }
@@ -571,5 +571,60 @@ test "a repeat isn't told that it's stored once the disk has lost its recipe" {
     // Any change to a file makes a new review.
     spaced = safe_recipe() + " "
     expect serves(upload(spaced).text_at("id"), spaced)
+  })
+}
+
+// What can happen to a file that was safely stored. A number picks a place in it.
+type Mishap = nothing | lost | cut_at(u32) | flipped_at(u32) | grown | overwritten_by_other_file
+
+fn befall(path: Str, mishap: Mishap, other_path: Str) {
+  var held = read_file_bytes(path) else panic("the file is stored")
+  match mishap {
+    :nothing => {}
+    :lost => return remove_file(path)
+    :cut_at(place) => held.truncate(place % held.size)
+    :flipped_at(place) => held[place % held.size] ^= 1
+    :grown => held.push(' ')
+    :overwritten_by_other_file => held = read_file_bytes(other_path) else panic("it's stored")
+  }
+
+  write_file(path, held)
+}
+
+test "whatever befalls a stored file, an upload is told it's stored just when operators can get it" (
+  mishap: Mishap,
+  hits_map: Bool,
+  is_large: Bool,
+  restarts: Bool,
+) {
+  // A large file is read in several chunks.
+  padding = " ".repeat(if is_large { 300_000 } else { 0 })
+  (recipe, map) = (safe_recipe() + padding, plant + padding)
+  (hit, spared) = if hits_map { (map, recipe) } else { (recipe, map) }
+  with_server(() => {
+    first = upload(recipe, map)
+    (id, path) = (first.text_at("id"), path_holding(hit))
+    backup = read_file_bytes(path) else panic("the file is stored")
+    befall(path, mishap, path_holding(spared))
+    if restarts {
+      kill()
+      start([])
+    }
+
+    again = upload(recipe, map)
+    if serves(id, recipe, map) {
+      expect again.status() == 200 and again.body == first.body
+    } else {
+      expect mishap is not :nothing
+      expect again.status() == 503 and again.text_at("error") == "unreadable_review"
+
+      // A download that isn't the reviewed file never looks complete.
+      download = anonymous().get("/reviews/{id}/{if hits_map { "valve-map" } else { "recipe" }}")
+      expect download.end is not :status(200)
+    }
+
+    write_file(path, backup)
+    expect upload(recipe, map).body == first.body and serves(id, recipe, map)
+    expect stored_count() == 1
   })
 }
