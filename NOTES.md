@@ -13,6 +13,7 @@
 4. A step changes only the valves that it mentions.
 5. A rejection names the first unsafe step, and a chain of valves that are really open then. A safe recipe is never rejected.
 6. Only accepted recipes are stored, and operators get the very recipe and valve map that were reviewed, which never change or go missing.
+7. An upload gets 200 or 201 only if operators can then download both of its files.
 
 ## Other rules
 - If one step both leaks and heats the still early, the leak is what's reported.

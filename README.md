@@ -52,6 +52,7 @@ A refusal has an `error` and a `message`. An upload gets the first of these that
 | 400 | `missing_file`, `bad_recipe` or `bad_valve_map` | |
 | 422 | `unknown_valves` | Their names, in `valves` |
 | 422 | `mixture_to_exhaust` or `early_heater` | The first unsafe `step`. For a leak, `valves` is the open chain from the mixture to the exhaust, and `volumes` is what it passes through. For the heater, both are empty |
+| 503 | `unreadable_review` | Nothing. The same two files were accepted before, but operators can't download the stored copy. The log has the review's id. Put the copy back from a backup, or change either file, even by a space, to make a new review |
 
 ## What's proved, and what's tested
 
@@ -79,6 +80,7 @@ A refusal has an `error` and a `message`. An upload gets the first of these that
 - That a leak's chain is a shortest one, and that a leak is reported ahead of the same step's early heater.
 - Every `message`, the `error` of a 400, and whether an accepted upload gets 200 or 201, and with what body.
 - How ids are made, listing, and that downloads give the reviewed files, through crashes, disk faults and simultaneous uploads.
+- That a file which the disk has lost or damaged is never served as whole, and that a repeat of its upload isn't told that it's stored.
 - The limits on an upload's size and on the rate of uploads, and that the largest uploads are answered.
 - The refusals when the disk or the quota is full. The gate fills a small quota, and slow/full.stet fills the real one, which needs over 1 GiB of free disk:
 

@@ -1,7 +1,9 @@
 // Keeps accepted reviews for the operators.
 import codec
+import error
 import sha256
 import server/attachments
+import server/blobs
 import server/rules
 import ./review { Accepted }
 import ./state { database, Review, State }
@@ -31,6 +33,8 @@ pub fn save(accepted: Accepted) -> Saved {
   // A repeat writes nothing, so it's answered even when the disk is full. Two first uploads can
   // both get past this, which `add_once` settles.
   if database.state().reviews.get(id) is some(earlier) {
+    check_readable(id, earlier.recipe)
+    check_readable(id, earlier.valve_map)
     return Saved { id, review: earlier, is_new: false }
   }
 
@@ -60,6 +64,18 @@ pub fn save(accepted: Accepted) -> Saved {
       add_once(edit state, id, row)
     },
   )
+}
+
+// A row outlasts a file that the disk has lost or damaged. `blobs.read` checks a file as a download
+// does, so this fails if operators can't get it.
+fn check_readable(id: Str, file: attachments.File) {
+  blobs.read(database.upload_folder(), file.blob, 0, file.blob.size, _ => {}) catch e {
+    Log.line("a file of review {id} can't be read: {e}")
+    fail error.with_client_message(
+      error.unavailable(code: "unreadable_review"),
+      "These files were accepted before, but the stored copy can't be read.",
+    )
+  }
 }
 
 fn add_once(edit state: State, id: Str, row: Review) -> Saved {
