@@ -67,7 +67,8 @@ A refusal has an `error` and a `message`. An upload gets the first of these that
 - A recipe that's rejected as unsafe really is unsafe at the step given, and at no earlier one. A leak's chain is open at that step, and leads from the tank or the still to the exhaust.
 
 **Proved** of an upload and the store, taking the store's library at its word:
-- The upload's handler answers with the verdict on the form's `recipe` and `valve_map`. A refusal has the right status, and a 200 or a 201 comes only after `archive.save` has succeeded. A 422 has the right `error`, `step`, `valves` and `volumes`, by name and in order.
+- The upload's handler answers with the verdict on the whole of the form's `recipe` and `valve_map`, unless the form doesn't have one of each, the server is too busy, or storing fails. A refusal has the right status, and a 422 has the right `error`, `step`, `valves` and `volumes`, by name and in order.
+- A 200 or a 201 comes only after `archive.save` has saved a change, or looked up that pair's id and found a review. The lookup itself is only tested.
 - Only a pair that's safe together can be given to `archive.save`, and the handler gives it the form's two files, each in its own place. The row that it adds has that pair's id, and the recipe's name and step count.
 - No route changes or removes a stored review.
 

@@ -28,11 +28,16 @@ pub fn save(accepted: Accepted) -> Saved {
     id == id_of(accepted) and row.name == accepted.name and row.step_count == accepted.step_count
   }
 
+  // It succeeds only after saving a change, or finding a review under these files' id.
+  claim if succeeds {
+    attachments.create_many returned _ or find(id_of(accepted)) returned some(_)
+  }
+
   id = id_of(accepted)
 
   // A repeat writes nothing, so it's answered even when the disk is full. Two first uploads can
   // both get past this, which `add_once` settles.
-  if database.state().reviews.get(id) is some(earlier) {
+  if find(id) is some(earlier) {
     check_readable(id, earlier.recipe)
     check_readable(id, earlier.valve_map)
     return Saved { id, review: earlier, is_new: false }
@@ -65,6 +70,8 @@ pub fn save(accepted: Accepted) -> Saved {
     },
   )
 }
+
+pub fn find(id: Str) -> Review? { database.state().reviews.get(id) }
 
 // A row outlasts a file that the disk has lost or damaged. `blobs.read` checks a file as a download
 // does, so this fails if operators can't get it.

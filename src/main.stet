@@ -41,7 +41,11 @@ fn add_routes(edit router: http.Router<()>) {
   router.health("/healthz", () => true)
 }
 
-fn main() { serve(archive.quota) }
+fn main() {
+  claim before serve(quota) { quota == archive.quota }
+
+  serve(archive.quota)
+}
 
 // HOSTS lists the names that the server answers to, and DATA is the folder for its data. The quota
 // is a parameter so that a test can fill a small one.

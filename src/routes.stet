@@ -60,7 +60,7 @@ fn download_valve_map(_: Anyone, edit out: http.Stream, request: Request, id: St
   send_json(request, stored_review(id).valve_map, "valve-map-{id}.json", edit out)
 }
 
-fn stored_review(id: Str) -> Review { error.found(database.state().reviews.get(id)) }
+fn stored_review(id: Str) -> Review { error.found(archive.find(id)) }
 
 fn send_json(request: Request, file: attachments.File, name: Str, edit out: http.Stream) {
   attachments.send(request, database.upload_folder(), file, "application/json", name, edit out)
@@ -82,6 +82,12 @@ fn upload(_: Anyone<Uploads>, request: Request, form: multipart.Form) -> Respons
   }
 
   claim if succeeds { last reply_to returned reply and identical(reply, result) }
+
+  // An upload goes without that reply only if the form lacks a file, the server can't take on the
+  // work, or storing fails.
+  claim if fails {
+    file_in failed _ or Request.compute failed _ or reply_to failed _
+  }
 
   recipe_file = file_in(form, "recipe")
   map_file = file_in(form, "valve_map")
@@ -131,6 +137,13 @@ fn reply_to(verdict: Verdict) -> Response {
 }
 
 fn file_in(form: multipart.Form, field: Literal) -> [u8] {
+  // It's the whole of that field's file, and is refused only if the form doesn't have just one.
+  claim if form.file(field) returns some(sent) {
+    succeeds and result == sent.content
+  } else {
+    fails
+  }
+
   file = form.file(field)
     else fail error.bad_request("the form needs a file called {field}", code: "missing_file")
   file.content
