@@ -18,7 +18,8 @@
 ## Other rules
 - If one step both leaks and heats the still early, the leak is what's reported.
 - A recipe needs at least one step, and a map can't list a volume or a valve twice, or name a volume that it doesn't list.
-- Rejected uploads aren't kept. Other parts of the form, and the files' own names, are ignored.
+- Rejected uploads aren't kept. Other parts of the form, and the files' own names, are ignored, but a form may have only 1,000 parts, and its text fields have to be UTF-8.
+- A `?from=` that isn't a page's `next` is no error, and may give the first page.
 - Recipes may share a name. A new one doesn't replace an older one, which stays listed.
 - One address may upload 600 times in 10 minutes, counting those that are refused, and then gets 429.
 - The stored files may take 1 GiB in all, and there may be 50,000 reviews. An upload that would be accepted gets 403 past the first, and 507 past the second or on a full disk. Files that are already stored still get 200, and other uploads still get their verdict.

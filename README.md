@@ -45,7 +45,7 @@ An upload may have 2 MB, 10,000 steps, 1,000 volumes and 1,000 valves.
 | `GET /reviews/:id` | One review |
 | `GET /reviews/:id/recipe`, `GET /reviews/:id/valve-map` | The file, as it was uploaded |
 
-A refusal has an `error` and a `message`. An upload gets the first of these that applies:
+A refusal has an `error` and a `message`. A request that isn't a form gets 415, one that's too large 413, and a malformed form, such as one with two recipes, 400 `bad_request`. A server that's too busy answers 503 `unavailable`, so try again. Otherwise an upload gets the first of these that applies:
 
 | Status | `error` | Also has |
 |-|-|-|

@@ -242,6 +242,27 @@ test "the files are found by their fields, whatever else the form has" {
   })
 }
 
+test "a form is refused for a text field that isn't UTF-8, or for having over 1,000 parts" {
+  with_server(() => {
+    recipe = safe_recipe()
+    files: List<multipart.Part> = [
+      :file("recipe", "recipe.json", "", recipe),
+      :file("valve_map", "map.json", "", plant),
+    ]
+    comment = multipart.Part.field("comment", "~")
+
+    form = multipart.encode(files + [comment])
+    latin_1 = form.body.map(byte => if byte == '~' { u8(0xfc) } else { byte })
+    reply = anonymous()
+      .with_header("content-type", form.content_type)
+      .call_with_bytes("POST", "/reviews", latin_1)
+    expect reply.status() == 400 and reply.text_at("field") == "comment"
+
+    expect post_form(files + List.filled(999, comment)).status() == 413
+    expect post_form(files + List.filled(998, comment)).status() == 201
+  })
+}
+
 test "nothing of a refused upload reaches the disk" {
   (step, status) = each(
     (`{"open": ["V3", "V4"]}`, 422),
@@ -290,6 +311,7 @@ test "reviews are listed in pages, newest first" {
       and first.text_at("reviews.1.name") == "Cooldown 1"
     last = anonymous().get("/reviews?limit=2&from={first.text_at("next")}")
     expect last.text_at("reviews.0.name") == "Cooldown 0" and last.json_at("next") == "null"
+    expect anonymous().get("/reviews?limit=2&from=x").body == first.body
   })
 }
 
