@@ -1,10 +1,12 @@
 # Notes
 
 ## Open questions for the owner
-- **Should people sign in?** SPEC.md names engineers and operators, but no accounts. There are none, so anyone who can reach the service can upload and read. Nobody can change or remove an accepted review.
-- **Should mixture that's trapped between valves count?** A recipe can fill a line from the tank, close the tank, and then open that line to the exhaust. That loses a lineful, but no step leaves an open path from the tank or the still, so it's accepted, as SPEC.md's rule says.
-- **In what order do one step's valves move?** Only the state after each step is judged. A step that closes one valve and opens another is safe only if the operator closes first, which README.md tells them to do.
-- **Does a cooldown always begin with every valve closed and the heater off?** The review assumes so. A recipe for a plant that starts otherwise has to set that up in its first step.
+- **Should people sign in?** SPEC.md names engineers and operators, but no accounts. There are none, so anyone who can reach the service can upload and read. Nobody can change or remove an accepted review. So one stranger can fill the 1 GiB for good, with 537 padded uploads, which is within the rate limit. No new recipe is then stored until the quota is raised in the code. The alternative is accounts, with a quota each, or a way to withdraw a review.
+- **Should the service hold the plant's true valve map?** A recipe is judged against whatever map comes with it, and example/leaky.json is accepted if its map has V4 in the wrong place. A review doesn't say whether its map is current, so operators have to check. The alternative is to accept only maps that the owner has approved.
+- **Should mixture that's trapped between valves count?** A recipe can fill a line from the tank, close the tank, and then open that line to the exhaust. That loses a lineful, but no step leaves an open path from the tank or the still, so it's accepted, as SPEC.md's rule says. In the example plant, that's: open V1 and V5, close V1, open V4. The alternative is to track which volumes have held mixture, and a recipe would then need a way to say that a line was emptied.
+- **In what order do one step's valves move?** Only the state after each step is judged. A step that closes one valve and opens another is safe only if the operator closes first, which README.md tells them to do. In the example plant, with V1 and V5 open, `{"open": ["V4"], "close": ["V1"]}` is accepted, and vents the tank if it's done in the order written. The alternative is to reject a step that's unsafe in any order, which an engineer can always split in two.
+- **Does a cooldown always begin with every valve closed and the heater off?** The review assumes so. A recipe for a plant that starts otherwise has to set that up in its first step, by closing every valve and switching the heater off. Nothing requires that, so a recipe that only opens V4 is accepted, and vents the still if V3 was left open.
+- **Should sending the same files again mend a review whose stored copy is lost or damaged?** It gets 503, and only a backup mends that review. Mending it would need an exception to the store's rule that a review never changes.
 
 ## Rules that must always hold
 1. No step of an accepted recipe leaves an open path from the mixture tank or the still to the pump exhaust.
