@@ -40,10 +40,10 @@ An upload may have 2 MB, 10,000 steps, 1,000 volumes and 1,000 valves.
 
 | Route | Reply |
 |-|-|
-| `POST /reviews` | Takes a multipart form with the files `recipe` and `valve_map`. If they're accepted, it's 201 with the review's `id`, `name`, `step_count` and `accepted_at`. The same two files again get 200 and the same review |
+| `POST /reviews` | Takes a multipart form with the files `recipe` and `valve_map`. If they're accepted, it's 201 with the review's `id`, `name`, `step_count` and `accepted_at`. The same two files again get 200 and the same review, and are stored afresh, if the disk has room |
 | `GET /reviews` | The accepted `reviews`, newest first, `?limit=` (50, at most 200) at a time. Pass `next` as `?from=` for the next page |
 | `GET /reviews/:id` | One review |
-| `GET /reviews/:id/recipe`, `GET /reviews/:id/valve-map` | The file, as it was uploaded |
+| `GET /reviews/:id/recipe`, `GET /reviews/:id/valve-map` | The file, as it was uploaded. If the disk has lost or damaged it, the download gets 503 or is cut off. Upload the same two files again to mend it |
 
 A refusal has an `error` and a `message`. A request that isn't a form gets 415, one that's too large 413, and a malformed form, such as one with two recipes, 400 `bad_request`. A server that's too busy answers 503 `unavailable`, so try again. Otherwise an upload gets the first of these that applies:
 
@@ -52,7 +52,6 @@ A refusal has an `error` and a `message`. A request that isn't a form gets 415, 
 | 400 | `missing_file`, `bad_recipe` or `bad_valve_map` | |
 | 422 | `unknown_valves` | Their names, in `valves` |
 | 422 | `mixture_to_exhaust` or `early_heater` | The first unsafe `step`. For a leak, `valves` is the open chain from the mixture to the exhaust, and `volumes` is what it passes through. For the heater, both are empty |
-| 503 | `unreadable_review` | Nothing. The same two files were accepted before, but operators can't download the stored copy. The log has the review's id. Put the copy back from a backup, or change either file, even by a space, to make a new review |
 
 ## What's proved, and what's tested
 
@@ -70,18 +69,18 @@ A refusal has an `error` and a `message`. A request that isn't a form gets 415, 
 - The upload's handler answers with the verdict on the whole of the form's `recipe` and `valve_map`, unless the form doesn't have one of each, the server is too busy, or storing fails. A refusal has the right status, and a 422 has the right `error`, `step`, `valves` and `volumes`, by name and in order.
 - A 200 or a 201 comes only after `archive.save` has saved a change, or looked up that pair's id and found a review. The lookup itself is only tested.
 - Only a pair that's safe together can be given to `archive.save`, and the handler gives it the form's two files, each in its own place. The row that it adds has that pair's id, and the recipe's name and step count.
-- No route changes or removes a stored review.
+- No route removes a stored review, or changes its name, step count or time.
 
 **Checked by the compiler:** apart from the store's own opening and upkeep, only `archive.save` can change the store, or write or remove a file.
 
-**Checked at run time,** on every write, and not proved: a new review's id was made from the two files that it holds, in order. So a review that mixes two uploads' files, or swaps its own, isn't saved. This rests on 128 bits of SHA-256.
+**Checked at run time,** on every write, and not proved: a review's id was made from the two files that it holds, in order, and a stored file is only replaced by a copy with the same hash. So a review that mixes two uploads' files, or swaps its own, isn't saved. This rests on 128 bits of SHA-256.
 
 **Only tested:**
 - Reading the form, and what the JSON reader refuses: bad syntax, unknown or repeated fields, and names that are empty or too long.
 - That a leak's chain is a shortest one, and that a leak is reported ahead of the same step's early heater.
 - Every `message`, the `error` of a 400, and whether an accepted upload gets 200 or 201, and with what body.
 - How ids are made, listing, and that downloads give the reviewed files, through crashes, disk faults and simultaneous uploads.
-- That a file which the disk has lost or damaged is never served as whole, and that a repeat of its upload isn't told that it's stored.
+- That a file which the disk has lost or damaged is never served as whole, and that sending it again mends it.
 - The limits on an upload's size and on the rate of uploads, and that the largest uploads are answered.
 - The refusals when the disk or the quota is full. The gate fills a small quota, and slow/full.stet fills the real one, which needs over 1 GiB of free disk:
 

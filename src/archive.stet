@@ -1,9 +1,7 @@
 // Keeps accepted reviews for the operators.
 import codec
-import error
 import sha256
 import server/attachments
-import server/blobs
 import server/rules
 import ./review { Accepted }
 import ./state { database, Review, State }
@@ -24,7 +22,7 @@ pub data Saved { id: Text, review: Review, is_new: Bool }
 pub fn save(accepted: Accepted) -> Saved {
   // The one row that it may add has the id of these files, and `State.rules` ties that id to the
   // files that the row holds.
-  claim before add_once(_, id, row) {
+  claim before add_or_renew(_, id, row) {
     id == id_of(accepted) and row.name == accepted.name and row.step_count == accepted.step_count
   }
 
@@ -34,14 +32,6 @@ pub fn save(accepted: Accepted) -> Saved {
   }
 
   id = id_of(accepted)
-
-  // A repeat writes nothing, so it's answered even when the disk is full. Two first uploads can
-  // both get past this, which `add_once` settles.
-  if find(id) is some(earlier) {
-    check_readable(id, earlier.recipe)
-    check_readable(id, earlier.valve_map)
-    return Saved { id, review: earlier, is_new: false }
-  }
 
   contents: [[u8]; 2] = [accepted.recipe_file, accepted.map_file]
   attachments.create_many(
@@ -66,38 +56,45 @@ pub fn save(accepted: Accepted) -> Saved {
         valve_map,
       }
 
-      add_once(edit state, id, row)
+      add_or_renew(edit state, id, row)
     },
-  )
+  ) catch e {
+    // With no room for new copies, a repeat is answered from its row.
+    if e.status == 507 and find(id) is some(earlier) {
+      return Saved { id, review: earlier, is_new: false }
+    }
+
+    fail e
+  }
 }
 
 pub fn find(id: Str) -> Review? { database.state().reviews.get(id) }
 
-// A row outlasts a file that the disk has lost or damaged. `blobs.read` checks a file as a download
-// does, so this fails if operators can't get it.
-fn check_readable(id: Str, file: attachments.File) {
-  blobs.read(database.upload_folder(), file.blob, 0, file.blob.size, _ => {}) catch e {
-    Log.line("a file of review {id} can't be read: {e}")
-    fail error.with_client_message(
-      error.unavailable(code: "unreadable_review"),
-      "These files were accepted before, but the stored copy can't be read.",
-    )
-  }
-}
-
-fn add_once(edit state: State, id: Str, row: Review) -> Saved {
+// A repeat's files take the place of the stored copies, which the disk may have lost or damaged.
+fn add_or_renew(edit state: State, id: Str, row: Review) -> Saved {
   claim result.id == id and state.reviews.row(id) == result.review
+  claim state.reviews.differs_only_at((old state).reviews, id)
+  claim result.review.recipe == row.recipe and result.review.valve_map == row.valve_map
   claim result.is_new == ((old state).reviews.row(id) is none)
-  claim if result.is_new {
-    result.review == row and state.reviews.differs_only_at((old state).reviews, id)
+  claim if (old state).reviews.row(id) is some(earlier) {
+    result.review.reads_as(earlier)
   } else {
-    identical(state, old state)
+    result.review == row
   }
 
-  if state.reviews.get(id) is some(earlier) { return Saved { id, review: earlier, is_new: false } }
+  earlier = state.reviews.get(id) else {
+    state.reviews.insert(id, row)
+    return Saved { id, review: row, is_new: true }
+  }
 
-  state.reviews.insert(id, row)
-  Saved { id, review: row, is_new: true }
+  if row.recipe.sha256 != earlier.recipe.sha256
+      or row.valve_map.sha256 != earlier.valve_map.sha256 {
+    panic("files with the same id have the same hashes")
+  }
+
+  renewed = Review { ..earlier, recipe: row.recipe, valve_map: row.valve_map }
+  state.reviews.put(id, renewed)
+  Saved { id, review: renewed, is_new: false }
 }
 
 // The id comes from the files, so that an upload that's sent again isn't stored twice. Each is

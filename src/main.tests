@@ -378,7 +378,7 @@ test "when engineers send the same files at once, one review is stored" {
     expect replies.map(reply => reply.status()).sorted() == [200, 200, 201]
     expect replies.all(reply => reply.body == replies[0].body)
 
-    wait(1m)  // The losers' copies are deleted, which mustn't touch the winner's.
+    wait(1m)  // The spare copies are deleted, which mustn't touch those that the review holds.
     expect stored_count() == 1 and serves(replies[0].text_at("id"), safe_recipe())
   })
 }
@@ -497,6 +497,7 @@ fn fill_and_expect_refusal(status: Int, code: Str) {
 
     // Everything else still works, and no review makes way for the new one.
     expect upload(leaky).text_at("error") == "mixture_to_exhaust"
+    remove_file(path_holding(safe_recipe(1)))  // Mending it takes no more room.
     again = upload(safe_recipe(1))
     expect again.status() == 200 and again.body == last.body
     expect stored_count() == 2
@@ -581,18 +582,17 @@ fn path_holding(upload: Str) -> Text {
   path
 }
 
-test "a repeat isn't told that it's stored once the disk has lost its recipe" {
+test "a repeat mends a review whose recipe the disk has lost" {
   with_server(() => {
-    id = upload(safe_recipe()).text_at("id")
+    first = upload(safe_recipe())
+    id = first.text_at("id")
     remove_file(path_holding(safe_recipe()))
     expect anonymous().get("/reviews/{id}/recipe").status() == 503
 
+    wait(1h)
     again = upload(safe_recipe())
-    expect again.status() == 503 and again.text_at("error") == "unreadable_review"
-
-    // Any change to a file makes a new review.
-    spaced = safe_recipe() + " "
-    expect serves(upload(spaced).text_at("id"), spaced)
+    expect again.status() == 200 and again.body == first.body
+    expect serves(id, safe_recipe())
   })
 }
 
@@ -613,7 +613,7 @@ fn befall(path: Str, mishap: Mishap, other_path: Str) {
   write_file(path, held)
 }
 
-test "whatever befalls a stored file, an upload is told it's stored just when operators can get it" (
+test "whatever befalls a stored file, operators can get it once it's been sent again" (
   mishap: Mishap,
   hits_map: Bool,
   is_large: Bool,
@@ -626,27 +626,41 @@ test "whatever befalls a stored file, an upload is told it's stored just when op
   with_server(() => {
     first = upload(recipe, map)
     (id, path) = (first.text_at("id"), path_holding(hit))
-    backup = read_file_bytes(path) else panic("the file is stored")
     befall(path, mishap, path_holding(spared))
     if restarts {
       kill()
       start([])
     }
 
+    // A download that isn't the reviewed file never looks complete.
+    download = anonymous().get("/reviews/{id}/{if hits_map { "valve-map" } else { "recipe" }}")
+    expect download.end is not :status(200) or download.body == hit
+
     again = upload(recipe, map)
-    if serves(id, recipe, map) {
-      expect again.status() == 200 and again.body == first.body
-    } else {
-      expect mishap is not :nothing
-      expect again.status() == 503 and again.text_at("error") == "unreadable_review"
+    expect again.status() == 200 and again.body == first.body and serves(id, recipe, map)
 
-      // A download that isn't the reviewed file never looks complete.
-      download = anonymous().get("/reviews/{id}/{if hits_map { "valve-map" } else { "recipe" }}")
-      expect download.end is not :status(200)
-    }
+    // The old copies are deleted, and the new ones last.
+    wait(1m)
+    power_loss()
+    start([])
+    expect serves(id, recipe, map) and stored_count() == 1
+    expect count_files_containing(`"still_heater"`) == 1
+  })
+}
 
-    write_file(path, backup)
-    expect upload(recipe, map).body == first.body and serves(id, recipe, map)
-    expect stored_count() == 1
+test "operators can download a review while engineers send its files again" {
+  with_server(() => {
+    id = upload(safe_recipe()).text_at("id")
+    simulate(only: [], () => {
+      _ = tasks.map_index(3, number => {
+        for _ in 0..4 {
+          if number == 0 {
+            expect upload(safe_recipe()).status() == 200
+          } else {
+            expect serves(id, safe_recipe())
+          }
+        }
+      })
+    })
   })
 }

@@ -53,17 +53,31 @@ fn list(_: Anyone, request: Request, query: PageQuery) -> ListReply {
 fn show(_: Anyone, id: Str) -> ReviewReply { review_reply(id, stored_review(id)) }
 
 fn download_recipe(_: Anyone, edit out: http.Stream, request: Request, id: Str) {
-  send_json(request, stored_review(id).recipe, "recipe-{id}.json", edit out)
+  send_file(request, id, review => review.recipe, "recipe-{id}.json", edit out)
 }
 
 fn download_valve_map(_: Anyone, edit out: http.Stream, request: Request, id: Str) {
-  send_json(request, stored_review(id).valve_map, "valve-map-{id}.json", edit out)
+  send_file(request, id, review => review.valve_map, "valve-map-{id}.json", edit out)
 }
 
 fn stored_review(id: Str) -> Review { error.found(archive.find(id)) }
 
-fn send_json(request: Request, file: attachments.File, name: Str, edit out: http.Stream) {
-  attachments.send(request, database.upload_folder(), file, "application/json", name, edit out)
+fn send_file(
+  request: Request,
+  id: Str,
+  file_of: fn(Review) -> attachments.File,
+  name: Str,
+  edit out: http.Stream,
+) {
+  folder = database.upload_folder()
+  loop {
+    file = file_of(stored_review(id))
+    return attachments.send(request, folder, file, "application/json", name, edit out) catch e {
+      // A repeated upload may have replaced this copy before it was opened.
+      if out.status() == 0 and file_of(stored_review(id)) != file { continue }
+      fail e
+    }
+  }
 }
 
 type Uploads {}

@@ -14,6 +14,16 @@ pub data Review {
   valve_map: attachments.File,
 }
 
+// Whether operators get the same from both reviews, though each may have its own copies of the
+// files.
+pub fn Review.reads_as(self, other: Review) -> Bool {
+  @name == other.name
+    and @step_count == other.step_count
+    and @accepted_at == other.accepted_at
+    and @recipe.sha256 == other.recipe.sha256
+    and @valve_map.sha256 == other.valve_map.sha256
+}
+
 // Whether this id was made from the two files, in this order. `archive` makes an id from the bytes
 // that were reviewed, and this starts from the hashes of what was written to disk, so keep the two
 // apart.
@@ -43,8 +53,11 @@ pub State is saved_state.Stored {
     // A new table won't compile until it's listed here.
     State { reviews } = after
 
-    only_added = reviews.all_old_rows(before.reviews, _ => false)
-    kept_reviews = tx.keeps_rule("an accepted review is never changed or removed", only_added)
+    are_unchanged = reviews.all_changes(before.reviews, (_, was, now) => {
+      if was is some(earlier) { now is some(review) and review.reads_as(earlier) } else { true }
+    })
+
+    kept_reviews = tx.keeps_rule("an accepted review is never changed or removed", are_unchanged)
     proved require kept_reviews
 
     // This can't be proved, since `attachments` claims nothing about a file's hash.

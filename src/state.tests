@@ -31,6 +31,10 @@ test "an accepted review is never changed or removed" {
   expect not is_allowed(state => state.reviews.put(first_id, review_of("recipe 2", "map 1")))
   expect not is_allowed(state => state.reviews.put(first_id, renamed))
   expect not is_allowed(state => state.reviews.remove(first_id))
+
+  longer = Review { ..review_of("recipe 1", "map 1"), step_count: 2 }
+  later = Review { ..review_of("recipe 1", "map 1"), accepted_at: Moment.epoch() + 1s }
+  expect not is_allowed(state => state.reviews.put(first_id, each(longer, later)))
 }
 
 test "a review can't hold another review's file, or its own in the wrong place" {
