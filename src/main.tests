@@ -86,6 +86,36 @@ test "a leak from the still is named from the still, and ahead of that step's ea
   })
 }
 
+// Step 2 vents the tank if V4 opens before V1 has closed.
+fn hasty_recipe() -> Text {
+  recipe_file([`{"open": ["V1", "V5"]}`, `{"open": ["V4"], "close": ["V1"]}`])
+}
+
+fn expect_hasty_rejection(reply: Reply) {
+  expect reply.status() == 422 and reply.text_at("error") == "unsafe_changeover"
+  expect reply.int_at("step") == 2
+  expect reply.json_at("valves") == `["V1","V5","V4"]`
+  expect reply.json_at("volumes") == `["tank","inlet","pump line","exhaust"]`
+  expect reply.text_at("message")
+    == "Step 2 can open tank to the pump exhaust through V1, V5, V4 while its valves move. "
+      + "Close first, in a step of its own."
+}
+
+test "a step that can leak while its valves move is rejected, and nothing is stored" {
+  with_server(() => {
+    expect_hasty_rejection(upload(hasty_recipe()))
+    expect stored_count() == 0 and count_writes_containing("Cooldown") == 0
+  })
+}
+
+test "writing close first doesn't make a step safe, but closing in a step of its own does" {
+  with_server(() => {
+    pump_out = `{"open": ["V4", "V5"]}`
+    expect_hasty_rejection(upload(recipe_file([pump_out, `{"close": ["V4"], "open": ["V1"]}`])))
+    expect upload(recipe_file([pump_out, `{"close": ["V4"]}`, `{"open": ["V1"]}`])).status() == 201
+  })
+}
+
 type Move = leave | open | close
 
 // What a step does to each valve and to the heater, and whether it records condensation.
