@@ -134,41 +134,71 @@ fn DrawnStep.json(self, valve_count: Size) -> Text {
   step.finish()
 }
 
-// Follows the reply's chain as an engineer would, by its names. `open` has the open valves' pipes.
-fn expect_leak(reply: Reply, step: Int, open: Map<Text, Pipe>, distance: Int) {
-  expect reply.status() == 422 and reply.text_at("error") == "mixture_to_exhaust"
+// The open valves' pipes, by the valves' names.
+type OpenPipes = Map<Text, Pipe>
+
+// Returns the state that each choice of this step's moves leaves. The last is that of all of them.
+fn DrawnStep.states_from(self, before: OpenPipes, pipes: [Pipe]) -> List<OpenPipes> {
+  var states: List<OpenPipes> = [before]
+  for number, pipe in pipes {
+    if @moves[number] is :leave { continue }
+    var moved = copy states
+    for edit open in moved {
+      if @moves[number] is :open { open["V{number}"] = pipe }
+      if @moves[number] is :close { _ = open.swap_remove("V{number}") }
+    }
+
+    states.append(moved)
+  }
+
+  states
+}
+
+// Follows the reply's chain as an engineer would, by its names. It has to be a shortest one, and to
+// be open in one of `states`.
+fn expect_leak(reply: Reply, error: Str, step: Int, states: [OpenPipes], distance: Int) {
+  expect reply.status() == 422 and reply.text_at("error") == error
   expect reply.int_at("step") == step
 
   valves = json.decode<List<Text>>(reply.json_at("valves"))
   volumes = json.decode<List<Place>>(reply.json_at("volumes"))
   expect valves.size == distance and volumes.size == distance + 1
   expect volumes[0] is :tank | :still and volumes[distance] is :exhaust
+  open = states.first_where(state => valves.all(valve => state.has(valve)))
+    else panic("the chain's valves are never open together")
   for at, valve in valves {
     (from, to) = (volumes[at], volumes[at + 1])
     expect open.get(valve) is some(pipe) and (pipe == (from, to) or pipe == (to, from))
   }
 
+  path = "{volumes[0].name} to the pump exhaust through {valves.join(", ")}"
   expect reply.text_at("message")
-    == "Step {step} opens {volumes[0].name} to the pump exhaust through {valves.join(", ")}."
+    == if error == "mixture_to_exhaust" {
+      "Step {step} opens {path}."
+    } else {
+      "Step {step} can open {path} while its valves move. Close first, in a step of its own."
+    }
 }
 
-// Uploads the recipe, and expects the reply that SPEC.md gives it. Returns whether it's stored.
+// Uploads the recipe, and expects the reply that README.md gives it. Returns whether it's stored.
 fn upload_and_check(pipes: [Pipe], steps: [DrawnStep]) -> Bool {
   written = steps.map(step => step.json(pipes.size))
   recipe = recipe_file(written.map(step => step[..]))
   reply = upload(recipe, map_file(pipes))
 
-  var open = Map<Text, Pipe>(), heats = false, is_condensed = false
+  var open = OpenPipes(), heats = false, is_condensed = false
   for at, step in steps {
-    for number, pipe in pipes {
-      if step.moves[number] is :open { open["V{number}"] = pipe }
-      if step.moves[number] is :close { _ = open.swap_remove("V{number}") }
-    }
-
+    states = step.states_from(open, pipes)
+    open = states[states.size - 1]
     heats = step.heats else heats
     is_condensed = is_condensed or step.condenses
     if distance_to_exhaust(open.values()) is some(distance) {
-      expect_leak(reply, at + 1, open, distance)
+      expect_leak(reply, "mixture_to_exhaust", at + 1, [open], distance)
+      return false
+    }
+
+    if states.filter_map(state => distance_to_exhaust(state.values())).min() is some(distance) {
+      expect_leak(reply, "unsafe_changeover", at + 1, states, distance)
       return false
     }
 

@@ -62,16 +62,23 @@ pub spec fn names_known_valves(steps: [Step], map: ValveMap) -> Bool {
 }
 
 pub spec fn is_safe_through(count: Int, steps: [Step], map: ValveMap) -> Bool {
-  count <= steps.size and every at in 0..count { is_safe_after(steps[..at + 1], map) }
+  count <= steps.size and every at in 0..count { is_last_step_safe(steps[..at + 1], map) }
 }
 
-pub spec fn is_safe_after(done: [Step], map: ValveMap) -> Bool {
-  not heats_early(done) and every chain: Chain { not leaks_after(done, chain, map) }
+pub spec fn is_last_step_safe(done: [Step], map: ValveMap) -> Bool {
+  not heats_early(done)
+    and (every chain: Chain { not leaks_after(done, chain, map) })
+    and every chain: Chain { not may_leak_during(done, chain, map) }
 }
 
 pub spec fn leaks_after(done: [Step], chain: Chain, map: ValveMap) -> Bool {
   chain.vents_mixture(map)
     and every valve in chain.valves { is_open_after(done, map.valves[valve].name) }
+}
+
+pub spec fn may_leak_during(done: [Step], chain: Chain, map: ValveMap) -> Bool {
+  chain.vents_mixture(map)
+    and every valve in chain.valves { may_be_open_during(done, map.valves[valve].name) }
 }
 
 pub spec fn heats_early(done: [Step]) -> Bool {
@@ -86,6 +93,13 @@ pub spec fn is_open_after(done: [Step], name: Name) -> Bool {
   if last.mentions(name) { last.open.has(name) } else { is_open_after(done[..done.size - 1], name) }
 }
 
+// The last step's valves may move in any order, so those that were open before it and those that it
+// opens may all be open at once.
+pub spec fn may_be_open_during(done: [Step], name: Name) -> Bool {
+  last = done.last() else return false
+  is_open_after(done[..done.size - 1], name) or last.open.has(name)
+}
+
 pub spec fn is_heater_on_after(done: [Step]) -> Bool {
   last = done.last() else return false
   match last.still_heater {
@@ -94,7 +108,21 @@ pub spec fn is_heater_on_after(done: [Step]) -> Bool {
   }
 }
 
-// Two harms that a safe recipe rules out. They're worded without the terms above, to check those.
+// Three harms that a safe recipe rules out. Each is worded without the term above that it checks.
+
+// Whichever of a step's valves have moved so far, no mixture is let out.
+pub proof fn no_order_leaks(map: ValveMap, steps: [Step], at: Size, moved: Step, chain: Chain) {
+  require is_safe_through(steps.size, steps, map), at < steps.size
+  require every name in moved.open { steps[at].open.has(name) }
+  require every name in moved.close { steps[at].close.has(name) }
+  claim not leaks_after(steps[..at] + [moved], chain, map)
+
+  prove every name: Name {
+    if is_open_after(steps[..at] + [moved], name) { may_be_open_during(steps[..at + 1], name) }
+  }
+
+  prove not may_leak_during(steps[..at + 1], chain, map)
+}
 
 // Nobody is told to switch the heater on before condensation is recorded.
 pub proof fn heater_waits_for_condensation(map: ValveMap, steps: [Step], at: Size) {
