@@ -1,6 +1,6 @@
 # Cooldown Recipe Review
 
-An HTTP service that reviews a dilution refrigerator's cooldown recipe against the plant's valve map. It rejects a recipe that opens the mixture to the pump exhaust or heats the still too early, and keeps the others, with their maps, for the operators.
+An HTTP service that reviews a dilution refrigerator's cooldown recipe against the plant's valve map. It rejects a recipe that can open the mixture to the pump exhaust or that heats the still too early, and keeps the others, with their maps, for the operators.
 
 There's no sign-in, so run it only where everyone who can reach it may upload and read. NOTES.md has the open questions.
 
@@ -29,10 +29,12 @@ Both are JSON, and an unknown or repeated field is refused. Names have 1 to 200 
 
 | Field | Meaning |
 |-|-|
-| `open`, `close` | Lists of valves, with none in both. The state after the step is what's reviewed, so **operators must close a step's valves before they open any** |
+| `open`, `close` | Lists of valves, with none in both. They may move in any order, or together |
 | `still_heater` | `"on"` or `"off"` |
 | `condensation_complete` | `true` in at most one step. The heater may be on from that step onward, and never if there's none |
 | `note` | Text for the operators, which isn't reviewed |
+
+While a step is being done, every valve that was open before it and every valve that it opens may be open at once. If those make a path from the tank or the still to the exhaust, the step is unsafe, whichever list is written first. So close first, in a step of its own. A step may both open and close valves where no order can leak.
 
 An upload may have 2 MB, 10,000 steps, 1,000 volumes and 1,000 valves.
 
@@ -51,7 +53,12 @@ A refusal has an `error` and a `message`. A request that isn't a form gets 415, 
 |-|-|-|
 | 400 | `missing_file`, `bad_recipe` or `bad_valve_map` | |
 | 422 | `unknown_valves` | Their names, in `valves` |
-| 422 | `mixture_to_exhaust` or `early_heater` | The first unsafe `step`. For a leak, `valves` is the open chain from the mixture to the exhaust, and `volumes` is what it passes through. For the heater, both are empty |
+| 422 | `mixture_to_exhaust`, `unsafe_changeover` or `early_heater` | The first unsafe `step`, with `valves` and `volumes` |
+
+The earliest unsafe step is reported, whatever its danger, and within that step the first of these:
+- `mixture_to_exhaust`: a path is open once the step is done. `valves` is a shortest chain from the mixture to the exhaust that's open then, and `volumes` is what it passes through.
+- `unsafe_changeover`: a path can be open while the step's valves move. The chain is a shortest one among the valves that may be open at once.
+- `early_heater`: the heater is on before condensation is recorded. `valves` and `volumes` are empty.
 
 ## What's proved, and what's tested
 
@@ -59,11 +66,11 @@ A refusal has an `error` and a `message`. A request that isn't a form gets 415, 
 - A review ends with a verdict, and doesn't panic, given enough time and memory.
 - A file is refused as malformed just when the JSON reader refuses it, or it breaks a rule on this page or in NOTES.md. Otherwise what's reviewed has the very steps, valves and volumes that were read.
 - A well-formed recipe is accepted with a well-formed map if, and only if, all three of these hold:
-  - No step leaves an open path from the tank or the still to the exhaust.
+  - No step leaves an open path from the tank or the still to the exhaust, or can open one while its valves move, in any order.
   - The heater is off at every step before the one that records condensation.
   - It names only valves that are in the map. If it doesn't, the refusal lists all of the unknown ones, and no others.
 - A step changes only the valves that it mentions, and leaves those as it says.
-- A recipe that's rejected as unsafe really is unsafe at the step given, and at no earlier one. A leak's chain is open at that step, and leads from the tank or the still to the exhaust.
+- A recipe that's rejected as unsafe really is unsafe at the step given, and at no earlier one. Of that step's dangers, it gets the first in the order above. A chain leads from the tank or the still to the exhaust. For `mixture_to_exhaust` it's open once the step is done, and for `unsafe_changeover` each of its valves was open before the step or is opened by it.
 
 **Proved** of an upload and the store, taking the store's library at its word:
 - The upload's handler answers with the verdict on the whole of the form's `recipe` and `valve_map`, unless the form doesn't have one of each, the server is too busy, or storing fails. A refusal has the right status, and a 422 has the right `error`, `step`, `valves` and `volumes`, by name and in order.
@@ -77,7 +84,7 @@ A refusal has an `error` and a `message`. A request that isn't a form gets 415, 
 
 **Only tested:**
 - Reading the form, and what the JSON reader refuses: bad syntax, unknown or repeated fields, and names that are empty or too long.
-- That a leak's chain is a shortest one, and that a leak is reported ahead of the same step's early heater.
+- That a rejection's chain is a shortest one.
 - Every `message`, the `error` of a 400, and whether an accepted upload gets 200 or 201, and with what body.
 - How ids are made, listing, and that downloads give the reviewed files, through crashes, disk faults and simultaneous uploads.
 - That a file which the disk has lost or damaged is never served as whole, and that sending it again mends it.

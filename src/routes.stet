@@ -8,9 +8,11 @@ import server/rate
 import server/verbs { Verbs }
 import ./archive
 import ./documents { Name }
+import ./leaks { Chain }
 import ./recipe
 import ./review { Rejection, Verdict }
 import ./state { database, Review }
+import ./valve_map { ValveMap }
 
 const max_upload_bytes = 2_000_000
 
@@ -184,13 +186,17 @@ data UnsafeReply is Json {
 // Whether the reply has the hazard's step, and the map's names for its chain, in order.
 spec fn UnsafeReply.reports(self, rejection: Rejection) -> Bool {
   @step == rejection.hazard.step and match rejection.hazard.danger {
-    :leak(chain) => @error == "mixture_to_exhaust"
-      and @valves.size == chain.valves.size
-      and @volumes.size == chain.volumes.size
-      and (every at, valve in chain.valves { @valves[at] == rejection.map.valves[valve].name })
-      and every at, volume in chain.volumes { @volumes[at] == rejection.map.volumes[volume] }
+    :leak(chain) => @error == "mixture_to_exhaust" and @names(chain, rejection.map)
+    :changeover(chain) => @error == "unsafe_changeover" and @names(chain, rejection.map)
     :early_heater => @error == "early_heater" and @valves.is_empty() and @volumes.is_empty()
   }
+}
+
+spec fn UnsafeReply.names(self, chain: Chain, map: ValveMap) -> Bool {
+  @valves.size == chain.valves.size
+    and @volumes.size == chain.volumes.size
+    and (every at, valve in chain.valves { @valves[at] == map.valves[valve].name })
+    and every at, volume in chain.volumes { @volumes[at] == map.volumes[volume] }
 }
 
 fn unsafe_reply(rejection: Rejection) -> UnsafeReply {
@@ -199,11 +205,18 @@ fn unsafe_reply(rejection: Rejection) -> UnsafeReply {
 
   (map, step) = (rejection.map, rejection.hazard.step)
   match rejection.hazard.danger {
-    :leak(chain) => {
+    :leak(chain) | :changeover(chain) => {
       valves = chain.valves.map(valve => map.valves[valve].name)
       volumes = chain.volumes.map(volume => map.volumes[volume])
-      message = "Step {step} opens {volumes[0]} to the pump exhaust through {valves.join(", ")}."
-      UnsafeReply { error: "mixture_to_exhaust", message, step, valves, volumes }
+      path = "{volumes[0]} to the pump exhaust through {valves.join(", ")}"
+      if rejection.hazard.danger is :leak(_) {
+        message = "Step {step} opens {path}."
+        UnsafeReply { error: "mixture_to_exhaust", message, step, valves, volumes }
+      } else {
+        message =
+          "Step {step} can open {path} while its valves move. Close first, in a step of its own."
+        UnsafeReply { error: "unsafe_changeover", message, step, valves, volumes }
+      }
     }
     :early_heater => {
       message = "Step {step} heats the still before condensation is recorded as complete."

@@ -6,23 +6,27 @@ import ./recipe { Step }
 import ./valve_map { ValveMap }
 import ./valve_states
 
-pub type Danger = leak(Chain) | early_heater
+// A leak's chain is open once its step is done, and a changeover's only while the valves move.
+pub type Danger = leak(Chain) | changeover(Chain) | early_heater
 
 // Steps are numbered from 1, so `steps[..step]` are those that have been done when it's unsafe.
 pub data Hazard { step: Size, danger: Danger }
 
-// The steps' valves have to be in the map. If a step has both dangers, the leak is reported.
+// The steps' valves have to be in the map. If a step has several dangers, the first in `Danger` is
+// reported.
 pub fn first_hazard(map: ValveMap, steps: [Step]) -> Hazard? {
   proved require names_known_valves(steps, map)
   claim if result is none { is_safe_through(steps.size, steps, map) }
 
-  // A hazard is real, and no earlier step has one.
+  // A hazard is real, no earlier step has one, and its own step has none that comes before it.
   claim if result is some(hazard) {
     1 <= hazard.step <= steps.size
       and is_safe_through(hazard.step - 1, steps, map)
       and match hazard.danger {
         :leak(chain) => leaks_after(steps[..hazard.step], chain, map)
-        :early_heater => heats_early(steps[..hazard.step])
+        :changeover(chain) => may_leak_during(steps[..hazard.step], chain, map)
+          and every other: Chain { not leaks_after(steps[..hazard.step], other, map) }
+        :early_heater => heats_early(steps[..hazard.step]) and is_tight(steps[..hazard.step], map)
       }
   }
 
@@ -37,12 +41,20 @@ pub fn first_hazard(map: ValveMap, steps: [Step]) -> Hazard? {
     invariant is_heater_on == is_heater_on_after(steps[..at])
     invariant is_condensed == steps[..at].any(done => done.condensation_complete)
 
+    // The valves that are open before the step or after it may all be open while it's being done.
+    var open_at_once = copy open
     valve_states.move_valves(edit open, map, step)
+    open_at_once.add_all(open)
+
     if step.still_heater is some(switch) { is_heater_on = switch is :on }
     if step.condensation_complete { is_condensed = true }
 
-    if leaks.find_leak(map, open) is some(chain) {
-      return Hazard { step: at + 1, danger: :leak(chain) }
+    if leaks.find_leak(map, open_at_once) is some(chain) {
+      if leaks.find_leak(map, open) is some(lasting) {
+        return Hazard { step: at + 1, danger: :leak(lasting) }
+      }
+
+      return Hazard { step: at + 1, danger: :changeover(chain) }
     }
 
     if is_heater_on and not is_condensed { return Hazard { step: at + 1, danger: :early_heater } }
@@ -66,8 +78,12 @@ pub spec fn is_safe_through(count: Int, steps: [Step], map: ValveMap) -> Bool {
 }
 
 pub spec fn is_last_step_safe(done: [Step], map: ValveMap) -> Bool {
-  not heats_early(done)
-    and (every chain: Chain { not leaks_after(done, chain, map) })
+  not heats_early(done) and is_tight(done, map)
+}
+
+// Whether the last step lets no mixture out, once it's done or while its valves move.
+pub spec fn is_tight(done: [Step], map: ValveMap) -> Bool {
+  (every chain: Chain { not leaks_after(done, chain, map) })
     and every chain: Chain { not may_leak_during(done, chain, map) }
 }
 

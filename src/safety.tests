@@ -25,8 +25,9 @@ test "a valve that was left open earlier is part of the leak, though a later ste
     == Hazard { step: 3, danger: :leak(Chain { volumes: [0, 1, 3, 4], valves: [0, 4, 3] }) }
 }
 
-test "only the state after a step counts" {
-  expect hazard_in([Step { open: ["V4"] }, Step { open: ["V3"], close: ["V4"] }]) is none
+test "a valve that a step closes may still be open when it opens another" {
+  expect hazard_in([Step { open: ["V4"] }, Step { open: ["V3"], close: ["V4"] }])
+    == Hazard { step: 2, danger: :changeover(Chain { volumes: [2, 3, 4], valves: [2, 3] }) }
 }
 
 test "the heater may come on at the step that records condensation, and no sooner" {
