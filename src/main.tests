@@ -10,6 +10,10 @@ import server/scenarios {
 import ./samples { plant, recipe_file }
 import ./small_plants { Pipe, Place, distance_to_exhaust, map_file }
 
+const example_map: Str = embed "../example/valve-map.json"
+const example_safe: Str = embed "../example/safe.json"
+const example_leaky: Str = embed "../example/leaky.json"
+
 with scenarios
 
 fn with_server(scenario: fn()) { scenarios.run(main, scenario) }
@@ -113,6 +117,54 @@ test "writing close first doesn't make a step safe, but closing in a step of its
     pump_out = `{"open": ["V4", "V5"]}`
     expect_hasty_rejection(upload(recipe_file([pump_out, `{"close": ["V4"], "open": ["V1"]}`])))
     expect upload(recipe_file([pump_out, `{"close": ["V4"]}`, `{"open": ["V1"]}`])).status() == 201
+  })
+}
+
+test "a step may open and close valves where no order can leak" {
+  steps = each(
+    [`{"open": ["V1"]}`, `{"close": ["V1"], "open": ["V2"]}`],
+    [`{"open": ["V5"]}`, `{"close": ["V1"], "open": ["V4"]}`],  // V1 was never open.
+  )
+
+  with_server(() => { expect upload(recipe_file(steps)).status() == 201 })
+}
+
+// Uploads an unsafe recipe, and returns the reply's error, step, valves and volumes.
+fn rejection_of(steps: [Str]) -> (Text, Int, Text, Text) {
+  reply = upload(recipe_file(steps))
+  expect reply.status() == 422
+  (reply.text_at("error"), reply.int_at("step"), reply.json_at("valves"), reply.json_at("volumes"))
+}
+
+test "a path that stays open is reported, though a shorter one is open while the valves move" {
+  with_server(() => {
+    expect rejection_of([`{"open": ["V3"]}`, `{"close": ["V3"], "open": ["V1", "V5", "V4"]}`])
+      == ("mixture_to_exhaust", 2, `["V1","V5","V4"]`, `["tank","inlet","pump line","exhaust"]`)
+  })
+}
+
+test "a changeover is reported ahead of its step's heater and a later leak, but not an earlier step" {
+  with_server(() => {
+    (fill, swap_over) = (`{"open": ["V3"]}`, `{"close": ["V3"], "open": ["V4"]}`)
+    changeover = ("unsafe_changeover", 2, `["V3","V4"]`, `["still","pump line","exhaust"]`)
+    expect rejection_of([fill, `{"close": ["V3"], "open": ["V4"], "still_heater": "on"}`])
+      == changeover
+    expect rejection_of([fill, swap_over, fill]) == changeover
+    expect rejection_of([`{"open": ["V3"], "still_heater": "on"}`, swap_over])
+      == ("early_heater", 1, "[]", "[]")
+  })
+}
+
+test "the examples get the replies that README.md shows" {
+  with_server(() => {
+    expect upload(example_safe, example_map).status() == 201
+
+    leak = upload(example_leaky, example_map)
+    expect leak.status() == 422
+    expect leak.body
+      == `{"error":"mixture_to_exhaust",`
+        + `"message":"Step 2 opens tank to the pump exhaust through V1, V5, V4.",`
+        + `"step":2,"valves":["V1","V5","V4"],"volumes":["tank","inlet","pump line","exhaust"]}`
   })
 }
 
