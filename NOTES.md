@@ -13,7 +13,7 @@
 3. A recipe that names a valve that isn't in the map is refused, with all of the unknown names.
 4. A step changes only the valves that it mentions.
 5. A rejection names the first unsafe step, and a chain whose valves can really be open together in that step. A recipe that's safe in every order is never rejected.
-6. Only accepted recipes are stored, and operators get the very recipe and valve map that were reviewed, which never change or go missing.
+6. Only accepted recipes are stored, and operators get the very recipe and valve map that were reviewed, which never change or go missing. Whatever is uploaded later, every field of a stored review and both of its files stay as they were, even if it would now be rejected.
 7. An upload gets 200 or 201 only once its files are safely stored, even if an earlier copy was lost. The one exception is a repeat on a full disk.
 
 ## Other rules

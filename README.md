@@ -45,7 +45,7 @@ An upload may have 2 MB, 10,000 steps, 1,000 volumes and 1,000 valves.
 | `POST /reviews` | Takes a multipart form with the files `recipe` and `valve_map`. If they're accepted, it's 201 with the review's `id`, `name`, `step_count` and `accepted_at`. The same two files again get 200 and the same review, and are stored afresh, if the disk has room |
 | `GET /reviews` | The accepted `reviews`, newest first, `?limit=` (50, at most 200) at a time. Pass `next` as `?from=` for the next page |
 | `GET /reviews/:id` | One review |
-| `GET /reviews/:id/recipe`, `GET /reviews/:id/valve-map` | The file, as it was uploaded. If the disk has lost or damaged it, the download gets 503 or is cut off. Upload the same two files again to mend it |
+| `GET /reviews/:id/recipe`, `GET /reviews/:id/valve-map` | The file, as it was uploaded. If the disk has lost or damaged it, the download gets 503 or is cut off. Upload the same two files again to mend it, if they're still accepted |
 
 A refusal has an `error` and a `message`. A request that isn't a form gets 415, one that's too large 413, and a malformed form, such as one with two recipes, 400 `bad_request`. A server that's too busy answers 503 `unavailable`, so try again. Otherwise an upload gets the first of these that applies:
 
@@ -59,6 +59,10 @@ The earliest unsafe step is reported, whatever its danger, and within that step 
 - `mixture_to_exhaust`: a path is open once the step is done. `valves` is a shortest chain from the mixture to the exhaust that's open then, and `volumes` is what it passes through.
 - `unsafe_changeover`: a path can be open while the step's valves move. The chain is a shortest one among the valves that may be open at once.
 - `early_heater`: the heater is on before condensation is recorded. `valves` and `volumes` are empty.
+
+## Older reviews
+
+Earlier versions of the service judged only the state after each step. The reviews that they stored stay listed, with their files, even if they'd now get `unsafe_changeover`. So **whoever follows an older review must still close a step's valves before opening any.** Sending such a review's files again gets the 422 and leaves the review as it is, so it doesn't mend a file that the disk has lost.
 
 ## What's proved, and what's tested
 
@@ -88,6 +92,7 @@ The earliest unsafe step is reported, whatever its danger, and within that step 
 - Every `message`, the `error` of a 400, and whether an accepted upload gets 200 or 201, and with what body.
 - How ids are made, listing, and that downloads give the reviewed files, through crashes, disk faults and simultaneous uploads.
 - That a file which the disk has lost or damaged is never served as whole, and that sending it again mends it.
+- That an older review is still listed and served, before and after its files get a 422. The tests start on test/older-data, which an earlier version wrote.
 - The limits on an upload's size and on the rate of uploads, and that the largest uploads are answered.
 - The refusals when the disk or the quota is full. The gate fills a small quota, and slow/full.stet fills the real one, which needs over 1 GiB of free disk:
 

@@ -776,3 +776,65 @@ test "operators can download a review while engineers send its files again" {
     })
   })
 }
+
+test "repeats and refused uploads change nothing that operators read, not even the list's order" {
+  with_server(() => {
+    replies = tasks.map_index(4, number => upload(safe_recipe(number)))
+    expect Set.of(replies.map(reply => reply.text_at("accepted_at"))).size < 4
+    listing = anonymous().get("/reviews").body
+
+    wait(1h)
+    for number in [2, 0, 3, 1] {
+      expect upload(safe_recipe(number)).status() == 200 and upload(hasty_recipe()).status() == 422
+      expect anonymous().get("/reviews").body == listing
+    }
+
+    for number, reply in replies { expect serves(reply.text_at("id"), safe_recipe(number)) }
+  })
+}
+
+// The data folder that a build without `unsafe_changeover` left, once it had accepted the hasty
+// recipe with the example map. Only its reserve of empty space, state.room, is left out.
+const older_data = embed "../test/older-data/"
+const older_id = "4b00be4d4900146d2abb27b2073ba35c"
+
+fn with_older_data(scenario: fn()) {
+  paths = older_data.map(file => "data/{file.0}")
+  files = List.filled_by(paths.size, at => (paths[at][..], older_data[at].1))
+  scenarios.run(main, files: files, scenario)
+}
+
+fn expect_only_older_review() {
+  review = json.object()
+    .put("id", older_id)
+    .put("name", "Cooldown")
+    .put("step_count", 2)
+    .put("accepted_at", "2027-01-07T14:40:34.181Z")
+    .finish()
+  expect anonymous().get("/reviews").json_at("reviews") == "[{review}]"
+  expect anonymous().get("/reviews/{older_id}").body == review
+}
+
+test "an older review that would now be rejected stays as it is, though its files get 422" {
+  with_older_data(() => {
+    expect_only_older_review()
+    expect serves(older_id, hasty_recipe(), example_map)
+
+    expect_hasty_rejection(upload(hasty_recipe(), example_map))
+    wait(1h)
+    power_loss()
+    start([])
+
+    expect_only_older_review()
+    expect serves(older_id, hasty_recipe(), example_map)
+  })
+}
+
+test "an older review that would now be rejected isn't mended by sending its files again" {
+  with_older_data(() => {
+    remove_file(path_holding(hasty_recipe()))
+    expect_hasty_rejection(upload(hasty_recipe(), example_map))
+    expect_only_older_review()
+    expect anonymous().get("/reviews/{older_id}/recipe").status() == 503
+  })
+}

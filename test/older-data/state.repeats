@@ -1,0 +1,1 @@
+-*μXώe¦οϊGι«#__<^όχ!0¶KI\>δAc
