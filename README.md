@@ -74,7 +74,7 @@ Earlier versions of the service judged only the state after each step. The revie
   - The heater is off at every step before the one that records condensation.
   - It names only valves that are in the map. If it doesn't, the refusal lists all of the unknown ones, and no others.
 - A step changes only the valves that it mentions, and leaves those as it says.
-- A recipe that's rejected as unsafe really is unsafe at the step given, and at no earlier one. Of that step's dangers, it gets the first in the order above. A chain leads from the tank or the still to the exhaust. For `mixture_to_exhaust` it's open once the step is done, and for `unsafe_changeover` each of its valves was open before the step or is opened by it.
+- A recipe that's rejected as unsafe really is unsafe at the step given, and at no earlier one. Of that step's dangers, it gets the first in the order above. A chain leads from the tank or the still to the exhaust. For `mixture_to_exhaust` it's open once the step is done, and for `unsafe_changeover` it's open if the step's valves open before any close.
 
 **Proved** of an upload and the store, taking the store's library at its word:
 - The upload's handler answers with the verdict on the whole of the form's `recipe` and `valve_map`, unless the form doesn't have one of each, the server is too busy, or storing fails. A refusal has the right status, and a 422 has the right `error`, `step`, `valves` and `volumes`, by name and in order.

@@ -156,3 +156,14 @@ pub proof fn vent_stays_shut(map: ValveMap, steps: [Step], at: Size, valve: Size
   spec vent = Chain { volumes: [source, map.pump_exhaust], valves: [valve] }
   prove not leaks_after(steps[..at + 1], vent, map)
 }
+
+// No step is blamed for a changeover that can't happen. Its chain is open once the step's valves
+// have opened, if none has closed yet.
+pub proof fn changeover_can_happen(map: ValveMap, steps: [Step], moved: Step) {
+  require names_known_valves(steps, map)
+  claim if first_hazard(map, steps) is some(Hazard { step, danger: :changeover(chain) }) {
+    if moved.open == steps[step - 1].open and moved.close.is_empty() {
+      leaks_after(steps[..step - 1] + [moved], chain, map)
+    }
+  }
+}
