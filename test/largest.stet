@@ -42,11 +42,11 @@ fn recipe_of(steps: [Text]) -> Text { `{"name": "Long", "steps": [` + steps.join
 fn opening(valves: [Text]) -> Text { json.object().put("open", valves).finish() }
 
 // The whole line is open to the exhaust from the first step, so every step's search covers it.
-fn long_recipe(last_valve: Str) -> Text {
+fn long_recipe(last_step: Str) -> Text {
   filler = json.object().put("open", ["V2"]).put("note", "x".repeat(165)).finish()
   var steps = List.filled(step_count, filler)
   steps[0] = opening(List.filled_by(998, at => "V{at + 2}"))
-  steps[step_count - 1] = opening([last_valve])
+  steps[step_count - 1] = last_step
   recipe_of(steps)
 }
 
@@ -71,12 +71,18 @@ fn main() {
   url = settings.url("URL") else panic("URL isn't set")
   var api = web.Client { site: web.site(url) }, server = start()
 
-  safe = long_recipe("V0")
+  safe = long_recipe(`{"open": ["V0"]}`)
   id = upload(api, safe, 201).at("id").text()
 
-  leak = upload(api, long_recipe("V1"), 422)
+  leak = upload(api, long_recipe(`{"open": ["V1"]}`), 422)
+  check(leak.at("error").text() == "mixture_to_exhaust", "the line stays open")
   check(leak.at("step").int() == step_count, "the last step is the unsafe one")
   check(leak.at("valves").decode<List<Text>>().size == 998, "the chain is the whole line")
+
+  changeover = upload(api, long_recipe(`{"open": ["V1"], "close": ["V2"]}`), 422)
+  check(changeover.at("error").text() == "unsafe_changeover", "the line is open only in passing")
+  check(changeover.at("step").int() == step_count, "the last step is the unsafe one")
+  check(changeover.at("valves").decode<List<Text>>().size == 998, "the chain is the whole line")
 
   unknown = upload(api, recipe_of([opening(List.filled_by(205_000, at => "U{at}"))]), 422)
   check(unknown.at("valves").decode<List<Text>>().size == 205_000, "every unknown name is listed")
