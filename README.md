@@ -2,7 +2,13 @@
 
 An HTTP service that reviews a dilution refrigerator's cooldown recipe against the plant's valve map. It rejects a recipe that can open the mixture to the pump exhaust or that heats the still too early, and keeps the others, with their maps, for the operators.
 
-There's no sign-in, so run it only where everyone who can reach it may upload and read. NOTES.md has the open questions.
+## Limits
+
+- There's no sign-in, so run it only where everyone who can reach it may upload and read.
+- A cooldown starts with every valve closed and the heater off, and operators must see to that before step 1.
+- A recipe is judged against the map that comes with it, so operators must check that the map is true of their plant.
+- Mixture that's trapped between closed valves isn't followed, so a recipe may fill a line, shut it off and later vent it.
+- A repeat of an accepted upload gets 200 on a full disk, without being stored afresh, so it doesn't mend a file that the disk has lost.
 
 ## Running it
 
@@ -42,7 +48,7 @@ An upload may have 2 MB, 10,000 steps, 1,000 volumes and 1,000 valves.
 
 | Route | Reply |
 |-|-|
-| `POST /reviews` | Takes a multipart form with the files `recipe` and `valve_map`. If they're accepted, it's 201 with the review's `id`, `name`, `step_count` and `accepted_at`. The same two files again get 200 and the same review, and are stored afresh, if the disk has room |
+| `POST /reviews` | Takes a multipart form with the files `recipe` and `valve_map`. If they're accepted, it's 201 with the review's `id`, `name`, `step_count` and `accepted_at`. A *repeat*, which is the same two files accepted again, gets 200 and the same review. Its files are stored afresh if the disk has room, and the review and its files read as before |
 | `GET /reviews` | The accepted `reviews`, newest first, `?limit=` (50, at most 200) at a time. Pass `next` as `?from=` for the next page |
 | `GET /reviews/:id` | One review |
 | `GET /reviews/:id/recipe`, `GET /reviews/:id/valve-map` | The file, as it was uploaded. If the disk has lost or damaged it, the download gets 503 or is cut off. Upload the same two files again to mend it, if they're still accepted |
@@ -62,7 +68,7 @@ The earliest unsafe step is reported, whatever its danger, and within that step 
 
 ## Older reviews
 
-Earlier versions of the service judged only the state after each step. The reviews that they stored stay listed, with their files, even if they'd now get `unsafe_changeover`. So **whoever follows an older review must still close a step's valves before opening any.** Sending such a review's files again gets the 422 and leaves the review as it is, so it doesn't mend a file that the disk has lost.
+Earlier versions of the service judged only the state after each step. The reviews that they stored stay listed, with their files, even if they'd now get `unsafe_changeover`. So **whoever follows an older review must still close a step's valves before opening any.** Only its `accepted_at` shows that a review is an older one. Sending such a review's files again gets the 422 and leaves the review as it is, so it doesn't mend a file that the disk has lost.
 
 ## What's proved, and what's tested
 
