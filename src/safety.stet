@@ -133,10 +133,6 @@ pub proof fn no_order_leaks(map: ValveMap, steps: [Step], at: Size, moved: Step,
   require every name in moved.close { steps[at].close.has(name) }
   claim not leaks_after(steps[..at] + [moved], chain, map)
 
-  prove every name: Name {
-    if is_open_after(steps[..at] + [moved], name) { may_be_open_during(steps[..at + 1], name) }
-  }
-
   prove not may_leak_during(steps[..at + 1], chain, map)
 }
 
