@@ -4,18 +4,21 @@
 None.
 
 ## Rules that must always hold
-1. No step of an accepted recipe leaves an open path from the mixture tank or the still to the pump exhaust. In a recipe that the service accepts today, no order of moving a step's valves opens one either.
+1. No step of an accepted recipe leaves an open path from the mixture tank or the still to the pump exhaust. In a recipe that the service accepts today, no order of moving its steps' valves lets mixture reach the exhaust, however many steps it takes. Only a valid recovery empties a volume.
 2. In an accepted recipe, the still heater is off at every step before the one that records condensation as complete.
-3. A recipe that names a valve that isn't in the map is refused, with all of the unknown names.
+3. A recipe that names a valve that isn't in the map is refused, with all of the unknown names. Otherwise, so is one that recovers a volume that isn't in the map.
 4. A step changes only the valves that it mentions.
-5. A rejection names the first unsafe step, and a chain whose valves can really be open together in that step. A recipe that's safe in every order is never rejected.
+5. A rejection names the first faulty step, and its chain's valves can really be open together in that step. For `trapped_mixture`, some order of moves really brings mixture along that chain. A recipe that breaks no rule is accepted.
 6. Only accepted recipes are stored, and operators get the very recipe and valve map that were reviewed, which never change or go missing. Whatever is uploaded later, every field of a stored review and both of its files stay as they were, even if it would now be rejected.
 7. An upload gets 200 or 201 only once its files are safely stored, even if an earlier copy was lost. The one exception is a repeat on a full disk.
+8. The operators' sheet shows the very state that the review judges, and never an unsafe step. Each of its pages has the refusal that the review's files would get today.
 
 ## Other rules
 - A recipe needs at least one step, and a map can't list a volume or a valve twice, or name a volume that it doesn't list.
 - Rejected uploads aren't kept. Other parts of the form, and the files' own names, are ignored, but a form may have only 1,000 parts, and its text fields have to be UTF-8.
-- A `?from=` that isn't a page's `next` is no error, and may give the first page.
+- In the list of reviews, a `?from=` that isn't a page's `next` is no error, and may give the first page.
+- A step may list a volume in `recovered` twice, which is the same as once.
+- The sheet treats an empty `note` as none.
 - A repeat gives its files new ETags, so a download that's resumed across it gets the whole file again.
 - Recipes may share a name. A new one doesn't replace an older one, which stays listed.
 - One address may upload 600 times in 10 minutes, counting those that are refused, and then gets 429.
