@@ -1,4 +1,4 @@
-// Finds an open path from the mixture to the pump exhaust.
+// Follows the open valves, to find where gas can spread, and along which chain.
 import bitset { BitSet }
 import ./valve_map { ValveMap }
 
@@ -22,13 +22,37 @@ pub spec fn Chain.is_open(self, open: BitSet) -> Bool {
   every valve in @valves { open.has(valve) }
 }
 
-// A volume that's connected to the exhaust. The exhaust itself has no outlet.
-data Visit { volume: Size, outlet: Outlet? }
+// A chain for proofs. It has no limit on its length, so it can always take one more valve.
+pub spec data Trail { volumes: List<Size>, valves: List<Size> }
 
-// The open valve that leads toward the exhaust, and the position of the visit on its far side.
-data Outlet { valve: Size, visit: Size }
+pub spec fn Chain.trail(self) -> Trail { Trail { volumes: @volumes, valves: @valves } }
 
-// Returns one of the shortest open chains, searching breadth first from the exhaust.
+pub spec fn Trail.leads(self, from: Size, to: Size, map: ValveMap) -> Bool {
+  @volumes.size == @valves.size + 1
+    and @volumes[0] == from
+    and @volumes[@valves.size] == to
+    and every at, valve in @valves {
+      valve < map.valves.size and map.valves[valve].joins(@volumes[at], @volumes[at + 1])
+    }
+}
+
+pub spec fn Trail.is_open(self, open: BitSet) -> Bool {
+  every valve in @valves { open.has(valve) }
+}
+
+pub spec fn Trail.then(self, valve: Size, volume: Size) -> Trail {
+  Trail { volumes: @volumes + [volume], valves: @valves + [valve] }
+}
+
+pub spec fn is_joined(from: Size, to: Size, map: ValveMap, open: BitSet) -> Bool {
+  any trail: Trail { trail.leads(from, to, map) and trail.is_open(open) }
+}
+
+pub spec fn is_joined_to_any(sources: BitSet, to: Size, map: ValveMap, open: BitSet) -> Bool {
+  any source: Size { sources.has(source) and is_joined(source, to, map, open) }
+}
+
+// Returns one of the shortest open chains from the tank or the still to the exhaust.
 pub fn find_leak(map: ValveMap, open: BitSet) -> Chain? {
   claim terminates
   claim if result is some(chain) { chain.vents_mixture(map) and chain.is_open(open) }
@@ -36,14 +60,99 @@ pub fn find_leak(map: ValveMap, open: BitSet) -> Chain? {
     every chain: Chain { not (chain.vents_mixture(map) and chain.is_open(open)) }
   }
 
-  var visits: List<Visit> = [Visit { volume: map.pump_exhaust, outlet: none }]
-  var seen = BitSet.of([map.pump_exhaust]), next: Size = 0
-  while next < visits.size {
-    // Every visit has an open way to the exhaust, so a leak that's found is real.
-    invariant next <= visits.size and leads_to_exhaust(visits, map, open)
-    invariant seen.has(map.pump_exhaust) and are_visited(seen, visits)
+  found = find_chain(map, open, BitSet.of([map.mixture_tank, map.still]), map.pump_exhaust)
+  prove every chain: Chain {
+    if chain.vents_mixture(map) and chain.is_open(open) { found is not none }
+  } by {
+    prove chain.trail().leads(chain.volumes[0], map.pump_exhaust, map)
+  }
 
-    // Those before `next` are fully explored, so when none are left, no leak has been missed.
+  found
+}
+
+// Returns one of the shortest open chains from any of `sources` to `end`.
+pub fn find_chain(map: ValveMap, open: BitSet, sources: BitSet, end: Size) -> Chain? {
+  proved require end < map.volumes.size
+  claim terminates
+  claim if result is some(chain) {
+    chain.is_path(map)
+      and chain.is_open(open)
+      and chain.volumes[0] < map.volumes.size
+      and sources.has(chain.volumes[0])
+      and chain.volumes[chain.valves.size] == end
+  }
+
+  claim if result is none {
+    every source: Size {
+      if sources.has(source) { not is_joined(source, end, map, open) }
+    }
+  }
+
+  starts = BitSet.of([end])
+  found = search(map, open, starts)
+  prove every source: Size {
+    if is_joined(source, end, map, open) { found.seen.has(source) }
+  } by {
+    stays_on_one_side(source, end, found.seen, map, open)
+  }
+
+  nearest = try found.visits.find_where(visit => sources.has(visit.volume))
+  trace_back(found.visits, nearest, starts, map, open)
+}
+
+// Returns the volumes that gas can get to from any of `sources`, including those.
+pub fn spread(map: ValveMap, open: BitSet, sources: BitSet) -> BitSet {
+  proved require are_volumes(sources, map)
+  claim terminates
+  claim are_volumes(result, map) and result.has_all(sources)
+  claim every volume: Size {
+    result.has(volume) == is_joined_to_any(sources, volume, map, open)
+  }
+
+  found = search(map, open, sources)
+  prove every at, visit in found.visits { is_joined_to_any(sources, visit.volume, map, open) } by {
+    visit_is_joined(found.visits, at, sources, map, open)
+  }
+
+  prove every source: Size {
+    every volume: Size {
+      if sources.has(source) and is_joined(source, volume, map, open) { found.seen.has(volume) }
+    }
+  } by {
+    stays_on_one_side(source, volume, found.seen, map, open)
+  }
+
+  found.seen
+}
+
+pub spec fn are_volumes(volumes: BitSet, map: ValveMap) -> Bool {
+  every volume: Int {
+    if volumes.has(volume) { 0 <= volume < map.volumes.size }
+  }
+}
+
+// The volumes that a search got to, nearest first, and as a set.
+data Search { visits: List<Visit>, seen: BitSet }
+
+// A volume that the search starts from has no outlet.
+data Visit { volume: Size, outlet: Outlet? }
+
+// The open valve that leads back toward a start, and the position of the visit on its far side.
+data Outlet { valve: Size, visit: Size }
+
+fn search(map: ValveMap, open: BitSet, starts: BitSet) -> Search {
+  proved require are_volumes(starts, map)
+  claim leads_back(result.visits, starts, map, open) and are_visited(result.seen, result.visits)
+  claim result.seen.has_all(starts) and is_sealed(result.seen, map, open)
+
+  var visits = starts.list().map(volume => Visit { volume, outlet: none })
+  var seen = copy starts, next: Size = 0
+  while next < visits.size {
+    // Every visit has an open way back to a start, so a path that's found is real.
+    invariant next <= visits.size and leads_back(visits, starts, map, open)
+    invariant seen.has_all(starts) and are_visited(seen, visits)
+
+    // Those before `next` are fully explored, so when none are left, no path has been missed.
     invariant every at in 0..next { is_explored(visits[at].volume, seen, map, open) }
 
     // No volume is visited twice, so the search ends.
@@ -53,14 +162,10 @@ pub fn find_leak(map: ValveMap, open: BitSet) -> Chain? {
     proof pigeonhole_in_range(visits, visit => visit.volume, 0, map.volumes.size)
 
     volume = visits[next].volume
-    if volume == map.mixture_tank or volume == map.still {
-      return trace_back(visits, next, map, open)
-    }
-
     for done, number in map.valves_at[volume] {
       invariant next < visits.size and visits[next].volume == volume
-      invariant leads_to_exhaust(visits, map, open)
-      invariant seen.has(map.pump_exhaust) and are_visited(seen, visits)
+      invariant leads_back(visits, starts, map, open)
+      invariant seen.has_all(starts) and are_visited(seen, visits)
       invariant every at in 0..next { is_explored(visits[at].volume, seen, map, open) }
       invariant every valve in map.valves_at[volume][..done] { is_crossed(valve, seen, map, open) }
 
@@ -74,25 +179,18 @@ pub fn find_leak(map: ValveMap, open: BitSet) -> Chain? {
     next += 1
   }
 
-  prove every chain: Chain { not (chain.vents_mixture(map) and chain.is_open(open)) } by {
-    if chain.vents_mixture(map) and chain.is_open(open) {
-      stays_unseen(chain, chain.valves.size, seen, map, open)
-    }
-  }
-
-  none
+  Search { visits, seen }
 }
 
-// Follows the outlets from `visits[start]` to the exhaust.
-fn trace_back(visits: [Visit], start: Size, map: ValveMap, open: BitSet) -> Chain {
-  proved require start < visits.size and leads_to_exhaust(visits, map, open)
+// Follows the outlets from `visits[first]` to a start.
+fn trace_back(visits: [Visit], first: Size, starts: BitSet, map: ValveMap, open: BitSet) -> Chain {
+  proved require first < visits.size and leads_back(visits, starts, map, open)
   claim result.is_path(map) and result.is_open(open)
-  claim result.volumes[0] == visits[start].volume
-    and result.volumes[result.valves.size] == map.pump_exhaust
+  claim result.volumes[0] == visits[first].volume and starts.has(result.volumes[result.valves.size])
 
-  var chain = Chain { volumes: [visits[start].volume], valves: [] }, at = start
+  var chain = Chain { volumes: [visits[first].volume], valves: [] }, at = first
   while visits[at].outlet is some(outlet) {
-    invariant chain.volumes[0] == visits[start].volume
+    invariant chain.volumes[0] == visits[first].volume
       and chain.volumes[chain.valves.size] == visits[at].volume
 
     at = outlet.visit
@@ -103,10 +201,10 @@ fn trace_back(visits: [Visit], start: Size, map: ValveMap, open: BitSet) -> Chai
   chain
 }
 
-spec fn leads_to_exhaust(visits: [Visit], map: ValveMap, open: BitSet) -> Bool {
+spec fn leads_back(visits: [Visit], starts: BitSet, map: ValveMap, open: BitSet) -> Bool {
   every at, visit in visits {
     visit.volume < map.volumes.size and match visit.outlet {
-      none => visit.volume == map.pump_exhaust
+      none => starts.has(visit.volume)
       some(outlet) => outlet.visit < at
         and outlet.valve < map.valves.size
         and open.has(outlet.valve)
@@ -122,11 +220,9 @@ spec fn are_visited(seen: BitSet, visits: [Visit]) -> Bool {
   }
 }
 
-// Whether this volume holds no mixture, and the search has crossed each of its open valves.
+// Whether the search has crossed each of this volume's open valves.
 spec fn is_explored(volume: Size, seen: BitSet, map: ValveMap, open: BitSet) -> Bool {
-  volume != map.mixture_tank
-    and volume != map.still
-    and volume < map.valves_at.size
+  volume < map.valves_at.size
     and every valve in map.valves_at[volume] { is_crossed(valve, seen, map, open) }
 }
 
@@ -137,15 +233,46 @@ spec fn is_crossed(valve: Size, seen: BitSet, map: ValveMap, open: BitSet) -> Bo
     }
 }
 
-// Once every volume that was seen is explored, an open chain from the mixture never gets among
-// them.
-proof fn stays_unseen(chain: Chain, at: Size, seen: BitSet, map: ValveMap, open: BitSet) {
-  require chain.vents_mixture(map), chain.is_open(open), at <= chain.valves.size
-  require every volume: Size {
-    if seen.has(volume) { is_explored(volume, seen, map, open) }
+// Whether no open valve joins one of these volumes to any other.
+spec fn is_sealed(volumes: BitSet, map: ValveMap, open: BitSet) -> Bool {
+  every number, valve in map.valves {
+    if open.has(number) { volumes.has(valve.a) == volumes.has(valve.b) }
   }
+}
 
-  claim not seen.has(chain.volumes[at])
+// An open path never gets into a sealed set of volumes, or out of it.
+proof fn stays_on_one_side(from: Size, to: Size, sealed: BitSet, map: ValveMap, open: BitSet) {
+  require is_sealed(sealed, map, open), is_joined(from, to, map, open)
+  claim sealed.has(from) == sealed.has(to)
 
-  if at > 0 { stays_unseen(chain, at - 1, seen, map, open) }
+  prove every trail: Trail {
+    if trail.leads(from, to, map) and trail.is_open(open) { sealed.has(from) == sealed.has(to) }
+  } by {
+    prove every at in 0..=trail.valves.size { sealed.has(trail.volumes[at]) == sealed.has(from) }
+  }
+}
+
+proof fn visit_is_joined(visits: [Visit], at: Size, starts: BitSet, map: ValveMap, open: BitSet) {
+  require at < visits.size, leads_back(visits, starts, map, open)
+  claim is_joined_to_any(starts, visits[at].volume, map, open)
+  decreases at
+
+  spec volume = visits[at].volume
+  if visits[at].outlet is some(outlet) {
+    visit_is_joined(visits, outlet.visit, starts, map, open)
+    prove every start: Size {
+      every trail: Trail {
+        if trail.leads(start, visits[outlet.visit].volume, map) and trail.is_open(open) {
+          is_joined(start, volume, map, open)
+        }
+      }
+    } by {
+      spec longer = trail.then(outlet.valve, volume)
+      prove longer.leads(start, volume, map) and longer.is_open(open)
+    }
+  } else {
+    spec in_place = Trail { volumes: [volume], valves: [] }
+    prove in_place.leads(volume, volume, map) and in_place.is_open(open)
+    prove is_joined(volume, volume, map, open)
+  }
 }
