@@ -8,7 +8,7 @@ import server/scenarios {
   power_loss, read_file_bytes, remove_file, set_disk_fault, start, wait, write_file,
 }
 import ./samples { plant, recipe_file }
-import ./small_plants { Pipe, Place, distance_to_exhaust, map_file }
+import ./small_plants { Pipe, Place, distance_to_exhaust, map_file, spread_fully }
 
 const example_map: Str = embed "../example/valve-map.json"
 const example_safe: Str = embed "../example/safe.json"
@@ -155,6 +155,63 @@ test "a changeover is reported ahead of its step's heater and a later leak, but 
   })
 }
 
+// Fills the inlet and the pump line, shuts them off, and pumps them out.
+fn trapping_recipe() -> Text {
+  recipe_file([`{"open": ["V1", "V5"]}`, `{"close": ["V1"]}`, `{"open": ["V4"]}`])
+}
+
+const trapping_refusal = `{"error":"trapped_mixture",`
+  + `"message":"Step 3 can open pump line to the pump exhaust through V4, `
+  + `and pump line has held mixture since step 1. Recover it first.",`
+  + `"step":3,"valves":["V4"],"volumes":["pump line","exhaust"],"filled_at":1}`
+
+test "a line that's filled, shut off and pumped out is rejected, and nothing is stored" {
+  with_server(() => {
+    reply = upload(trapping_recipe(), example_map)
+    expect reply.status() == 422 and reply.body == trapping_refusal
+    expect stored_count() == 0 and count_writes_containing("Cooldown") == 0
+  })
+}
+
+// Uploads a recipe that traps mixture, and returns the reply's step, valves, volumes and filled_at.
+fn trap_in(steps: [Str]) -> (Int, Text, Text, Int) {
+  reply = upload(recipe_file(steps))
+  expect reply.status() == 422 and reply.text_at("error") == "trapped_mixture"
+  (
+    reply.int_at("step"),
+    reply.json_at("valves"),
+    reply.json_at("volumes"),
+    reply.int_at("filled_at"),
+  )
+}
+
+test "mixture is followed from one closed volume into the next" {
+  with_server(() => {
+    expect trap_in([
+      `{"open": ["V1"]}`,
+      `{"close": ["V1"]}`,
+      `{"open": ["V5"]}`,
+      `{"close": ["V5"]}`,
+      `{"open": ["V4"]}`,
+    ]) == (5, `["V4"]`, `["pump line","exhaust"]`, 3)
+  })
+}
+
+test "a line can fill while a step's valves move" {
+  with_server(() => {
+    expect trap_in([`{"open": ["V5"]}`, `{"open": ["V1"], "close": ["V5"]}`, `{"open": ["V4"]}`])
+      == (3, `["V4"]`, `["pump line","exhaust"]`, 2)
+  })
+}
+
+test "a leak from the tank or the still is reported, though trapped mixture is nearer" {
+  with_server(() => {
+    (fill, shut) = (`{"open": ["V1", "V5"]}`, `{"close": ["V1"]}`)
+    expect rejection_of([fill, shut, `{"open": ["V2", "V4"]}`])
+      == ("mixture_to_exhaust", 3, `["V2","V5","V4"]`, `["still","inlet","pump line","exhaust"]`)
+  })
+}
+
 test "the examples get the replies that README.md shows" {
   with_server(() => {
     expect upload(example_safe, example_map).status() == 201
@@ -206,16 +263,28 @@ fn DrawnStep.states_from(self, before: OpenPipes, pipes: [Pipe]) -> List<OpenPip
   states
 }
 
-// Follows the reply's chain as an engineer would, by its names. It has to be a shortest one, and to
-// be open in one of `states`.
-fn expect_leak(reply: Reply, error: Str, step: Int, states: [OpenPipes], distance: Int) {
+// The places that hold mixture, and the step in which each was filled.
+type Holding = Map<Place, Int>
+
+fn held_at_first() -> Holding { Map.of_pairs([(Place.tank, 0), (Place.still, 0)]) }
+
+// Follows the reply's chain as an engineer would, by its names. It has to be a shortest one from
+// any of `sources`, and to be open in one of `states`.
+fn expect_leak(
+  reply: Reply,
+  error: Str,
+  step: Int,
+  states: [OpenPipes],
+  distance: Int,
+  sources: Holding = held_at_first(),
+) {
   expect reply.status() == 422 and reply.text_at("error") == error
   expect reply.int_at("step") == step
 
   valves = json.decode<List<Text>>(reply.json_at("valves"))
   volumes = json.decode<List<Place>>(reply.json_at("volumes"))
   expect valves.size == distance and volumes.size == distance + 1
-  expect volumes[0] is :tank | :still and volumes[distance] is :exhaust
+  expect sources.has(volumes[0]) and volumes[distance] is :exhaust
   open = states.first_where(state => valves.all(valve => state.has(valve)))
     else panic("the chain's valves are never open together")
   for at, valve in valves {
@@ -224,6 +293,15 @@ fn expect_leak(reply: Reply, error: Str, step: Int, states: [OpenPipes], distanc
   }
 
   path = "{volumes[0].name} to the pump exhaust through {valves.join(", ")}"
+  if error == "trapped_mixture" {
+    expect sources.get(volumes[0]) == reply.int_at("filled_at")
+    expect reply.text_at("message")
+      == "Step {step} can open {path}, and {volumes[0].name} has held mixture since step "
+        + "{reply.int_at("filled_at")}. Recover it first."
+    return
+  }
+
+  expect not reply.contains("filled_at")
   expect reply.text_at("message")
     == if error == "mixture_to_exhaust" {
       "Step {step} opens {path}."
@@ -238,7 +316,7 @@ fn upload_and_check(pipes: [Pipe], steps: [DrawnStep]) -> Bool {
   recipe = recipe_file(written.map(step => step[..]))
   reply = upload(recipe, map_file(pipes))
 
-  var open = OpenPipes(), heats = false, is_condensed = false
+  var open = OpenPipes(), holding = held_at_first(), heats = false, is_condensed = false
   for at, step in steps {
     states = step.states_from(open, pipes)
     open = states[states.size - 1]
@@ -252,6 +330,17 @@ fn upload_and_check(pipes: [Pipe], steps: [DrawnStep]) -> Bool {
     if states.filter_map(state => distance_to_exhaust(state.values())).min() is some(distance) {
       expect_leak(reply, "unsafe_changeover", at + 1, states, distance)
       return false
+    }
+
+    held = holding.keys()
+    if states.filter_map(state => distance_to_exhaust(state.values(), held)).min()
+        is some(distance) {
+      expect_leak(reply, "trapped_mixture", at + 1, states, distance, holding)
+      return false
+    }
+
+    for place in states.flat_map(state => spread_fully(state.values(), held)) {
+      if not holding.has(place) { holding[place] = at + 1 }
     }
 
     if heats and not is_condensed {

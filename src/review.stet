@@ -27,6 +27,9 @@ pub type Accepted {
 // The map gives the names of the valves and volumes in the hazard.
 pub type Rejection { pub readonly hazard: Hazard, pub readonly map: ValveMap }
   claim if @hazard.danger is :leak(chain) | :changeover(chain) { chain.vents_mixture(@map) }
+  claim if @hazard.danger is :trapped(chain, _) {
+    chain.is_path(@map) and chain.volumes[0] < @map.volumes.size
+  }
 
 pub fn judge(recipe_file: [u8], map_file: [u8]) -> Verdict {
   // Every upload gets a verdict.

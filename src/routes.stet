@@ -181,6 +181,7 @@ data UnsafeReply is Json {
   step: Int,
   valves: List<Name> = [],
   volumes: List<Name> = [],
+  filled_at: Int? = none,
 }
 
 // Whether the reply has the hazard's step, and the map's names for its chain, in order.
@@ -188,6 +189,8 @@ spec fn UnsafeReply.reports(self, rejection: Rejection) -> Bool {
   @step == rejection.hazard.step and match rejection.hazard.danger {
     :leak(chain) => @error == "mixture_to_exhaust" and @names(chain, rejection.map)
     :changeover(chain) => @error == "unsafe_changeover" and @names(chain, rejection.map)
+    :trapped(chain, filled_at) =>
+      @error == "trapped_mixture" and @names(chain, rejection.map) and @filled_at == filled_at
     :early_heater => @error == "early_heater" and @valves.is_empty() and @volumes.is_empty()
   }
 }
@@ -205,11 +208,15 @@ fn unsafe_reply(rejection: Rejection) -> UnsafeReply {
 
   (map, step) = (rejection.map, rejection.hazard.step)
   match rejection.hazard.danger {
-    :leak(chain) | :changeover(chain) => {
+    :leak(chain) | :changeover(chain) | :trapped(chain, _) => {
       valves = chain.valves.map(valve => map.valves[valve].name)
       volumes = chain.volumes.map(volume => map.volumes[volume])
       path = "{volumes[0]} to the pump exhaust through {valves.join(", ")}"
-      if rejection.hazard.danger is :leak(_) {
+      if rejection.hazard.danger is :trapped(_, filled_at) {
+        message = "Step {step} can open {path}, and {volumes[0]} has held mixture since step "
+          + "{filled_at}. Recover it first."
+        UnsafeReply { error: "trapped_mixture", message, step, valves, volumes, filled_at }
+      } else if rejection.hazard.danger is :leak(_) {
         message = "Step {step} opens {path}."
         UnsafeReply { error: "mixture_to_exhaust", message, step, valves, volumes }
       } else {

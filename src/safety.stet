@@ -1,16 +1,29 @@
 // Walks a recipe's steps, and finds the first one that's unsafe.
 import bitset { BitSet }
 import ./documents { Name }
-import ./leaks { Chain }
+import ./leaks { Chain, Trail }
 import ./recipe { Step }
 import ./valve_map { ValveMap }
 import ./valve_states
 
-// A leak's chain is open once its step is done, and a changeover's only while the valves move.
-pub type Danger = leak(Chain) | changeover(Chain) | early_heater
+// A leak's chain is open once its step is done, and the others may be only while the valves move.
+pub type Danger =
+  | leak(Chain)
+  | changeover(Chain)
+  | trapped(chain: Chain, filled_at: Size)
+  | early_heater
 
 // Steps are numbered from 1, so `steps[..step]` are those that have been done when it's unsafe.
 pub data Hazard { step: Size, danger: Danger }
+
+// The plant between two steps.
+pub data Plant {
+  open: BitSet,
+  holding: BitSet,        // The volumes that hold mixture.
+  filled_at: List<Size>,  // For each of those, the step that filled it, or 0 if none had to.
+  is_heater_on: Bool = false,
+  is_condensed: Bool = false,
+}
 
 // The steps' valves have to be in the map. If a step has several dangers, the first in `Danger` is
 // reported.
@@ -22,45 +35,89 @@ pub fn first_hazard(map: ValveMap, steps: [Step]) -> Hazard? {
   claim if result is some(hazard) {
     1 <= hazard.step <= steps.size
       and is_safe_through(hazard.step - 1, steps, map)
-      and match hazard.danger {
-        :leak(chain) => leaks_after(steps[..hazard.step], chain, map)
-        :changeover(chain) => may_leak_during(steps[..hazard.step], chain, map)
-          and every other: Chain { not leaks_after(steps[..hazard.step], other, map) }
-        :early_heater => heats_early(steps[..hazard.step]) and is_tight(steps[..hazard.step], map)
-      }
+      and not is_last_step_safe(steps[..hazard.step], map)
+      and hazard.danger.is_first_in(steps[..hazard.step], map)
   }
 
-  var open = BitSet.new(), is_heater_on = false, is_condensed = false
-  for at, step in steps {
-    // The steps so far are safe, and the three variables hold the state that they leave.
-    invariant is_safe_through(at, steps, map)
-    invariant every number, valve in map.valves {
-      open.has(number) == is_open_after(steps[..at], valve.name)
+  var plant = Plant.new(map)
+  for at in 0..steps.size {
+    invariant is_safe_through(at, steps, map) and plant.is_left_by(steps[..at], map)
+
+    if plant.do_last_step(map, steps[..at + 1]) is some(danger) {
+      return Hazard { step: at + 1, danger }
     }
-
-    invariant is_heater_on == is_heater_on_after(steps[..at])
-    invariant is_condensed == steps[..at].any(done => done.condensation_complete)
-
-    // The valves that are open before the step or after it may all be open while it's being done.
-    var open_at_once = copy open
-    valve_states.move_valves(edit open, map, step)
-    open_at_once.add_all(open)
-
-    if step.still_heater is some(switch) { is_heater_on = switch is :on }
-    if step.condensation_complete { is_condensed = true }
-
-    if leaks.find_leak(map, open_at_once) is some(chain) {
-      if leaks.find_leak(map, open) is some(lasting) {
-        return Hazard { step: at + 1, danger: :leak(lasting) }
-      }
-
-      return Hazard { step: at + 1, danger: :changeover(chain) }
-    }
-
-    if is_heater_on and not is_condensed { return Hazard { step: at + 1, danger: :early_heater } }
   }
 
   none
+}
+
+fn Plant.new(map: ValveMap) -> Plant {
+  claim result.is_left_by([], map)
+
+  Plant {
+    open: BitSet.new(),
+    holding: BitSet.of([map.mixture_tank, map.still]),
+    filled_at: List.filled(map.volumes.size, Size(0)),
+  }
+}
+
+// The plant has to be as the earlier steps left it. After a danger, it's of no further use.
+fn Plant.do_last_step(edit self, map: ValveMap, done: [Step]) -> Danger? {
+  proved require not done.is_empty() and names_known_valves(done, map)
+  proved require @is_left_by(done[..done.size - 1], map)
+  claim (result is none) == is_last_step_safe(done, map)
+  claim if result is some(danger) { danger.is_first_in(done, map) } else { @is_left_by(done, map) }
+
+  step = done[done.size - 1]
+
+  // The valves that are open before the step or after it may all be open while it's being done.
+  var open_at_once = copy @open
+  valve_states.move_valves(edit @open, map, step)
+  open_at_once.add_all(@open)
+
+  // The tank and the still always hold mixture, so any leak from them is found here too.
+  if leaks.find_chain(map, open_at_once, @holding, map.pump_exhaust) is some(trapped) {
+    if leaks.find_leak(map, @open) is some(chain) { return :leak(chain) }
+    if leaks.find_leak(map, open_at_once) is some(chain) { return :changeover(chain) }
+    return :trapped(trapped, @filled_at[trapped.volumes[0]])
+  }
+
+  var filled = leaks.spread(map, open_at_once, @holding)
+  filled.remove_all(@holding)
+  for volume in filled.list() { @filled_at[volume] = done.size }
+  @holding.add_all(filled)
+
+  if step.still_heater is some(switch) { @is_heater_on = switch is :on }
+  if step.condensation_complete { @is_condensed = true }
+  if @is_heater_on and not @is_condensed { return :early_heater }
+
+  none
+}
+
+// Whether this is the state once these steps are done.
+pub spec fn Plant.is_left_by(self, done: [Step], map: ValveMap) -> Bool {
+  (every number, valve in map.valves { @open.has(number) == is_open_after(done, valve.name) })
+    and leaks.are_volumes(@holding, map)
+    and @filled_at.size == map.volumes.size
+    and (every volume in 0..map.volumes.size {
+      @holding.has(volume) == holds_after(done, volume, map)
+        and if @holding.has(volume) { @filled_at[volume] == last_filled_at(done, volume, map) }
+    })
+    and @is_heater_on == is_heater_on_after(done)
+    and @is_condensed == done.any(step => step.condensation_complete)
+}
+
+// Whether the last step really has this danger, and none that comes before it.
+pub spec fn Danger.is_first_in(self, done: [Step], map: ValveMap) -> Bool {
+  match self {
+    :leak(chain) => leaks_after(done, chain, map)
+    :changeover(chain) => may_leak_during(done, chain, map)
+      and every other: Chain { not leaks_after(done, other, map) }
+    :trapped(chain, filled_at) => may_vent_during(done, chain, map)
+      and filled_at == last_filled_at(done[..done.size - 1], chain.volumes[0], map)
+      and is_tight(done, map)
+    :early_heater => heats_early(done) and keeps_mixture(done, map)
+  }
 }
 
 // What "safe" means, in terms of the recipe's own steps and names.
@@ -78,10 +135,16 @@ pub spec fn is_safe_through(count: Int, steps: [Step], map: ValveMap) -> Bool {
 }
 
 pub spec fn is_last_step_safe(done: [Step], map: ValveMap) -> Bool {
-  not heats_early(done) and is_tight(done, map)
+  not heats_early(done) and keeps_mixture(done, map)
 }
 
-// Whether the last step lets no mixture out, once it's done or while its valves move.
+// Whether the last step lets no mixture out, wherever it was when the step began.
+pub spec fn keeps_mixture(done: [Step], map: ValveMap) -> Bool {
+  is_tight(done, map) and not is_reached_during(done, map.pump_exhaust, map)
+}
+
+// Whether the last step lets none out of the tank or the still, once it's done or while its valves
+// move.
 pub spec fn is_tight(done: [Step], map: ValveMap) -> Bool {
   (every chain: Chain { not leaks_after(done, chain, map) })
     and every chain: Chain { not may_leak_during(done, chain, map) }
@@ -95,6 +158,46 @@ pub spec fn leaks_after(done: [Step], chain: Chain, map: ValveMap) -> Bool {
 pub spec fn may_leak_during(done: [Step], chain: Chain, map: ValveMap) -> Bool {
   chain.vents_mixture(map)
     and every valve in chain.valves { may_be_open_during(done, map.valves[valve].name) }
+}
+
+// Whether the chain can take mixture to the exhaust in the last step, from a volume that held it.
+pub spec fn may_vent_during(done: [Step], chain: Chain, map: ValveMap) -> Bool {
+  not done.is_empty()
+    and chain.is_path(map)
+    and holds_after(done[..done.size - 1], chain.volumes[0], map)
+    and chain.volumes[chain.valves.size] == map.pump_exhaust
+    and every valve in chain.valves { may_be_open_during(done, map.valves[valve].name) }
+}
+
+// The tank and the still always hold mixture, and another volume does once it's been reached.
+pub spec fn holds_after(done: [Step], volume: Size, map: ValveMap) -> Bool {
+  decreases (done.size, 1)
+
+  volume == map.mixture_tank or volume == map.still or is_reached_during(done, volume, map)
+}
+
+// In the last step, mixture spreads from every volume that held it, which includes staying there.
+pub spec fn is_reached_during(done: [Step], volume: Size, map: ValveMap) -> Bool {
+  decreases (done.size, 0)
+
+  not done.is_empty() and any source in 0..map.volumes.size {
+    holds_after(done[..done.size - 1], source, map)
+      and may_be_joined_during(done, source, volume, map)
+  }
+}
+
+pub spec fn may_be_joined_during(done: [Step], from: Size, to: Size, map: ValveMap) -> Bool {
+  any trail: Trail {
+    trail.leads(from, to, map)
+      and every valve in trail.valves { may_be_open_during(done, map.valves[valve].name) }
+  }
+}
+
+// The latest step that began with this volume empty, or 0. If it holds mixture, that one filled it.
+pub spec fn last_filled_at(done: [Step], volume: Size, map: ValveMap) -> Int {
+  if done.is_empty() { return 0 }
+  earlier = done[..done.size - 1]
+  if holds_after(earlier, volume, map) { last_filled_at(earlier, volume, map) } else { done.size }
 }
 
 pub spec fn heats_early(done: [Step]) -> Bool {

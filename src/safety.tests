@@ -1,4 +1,4 @@
-import ./small_plants { Pipe, distance_to_exhaust, map_file }
+import ./small_plants { Pipe, always_full, distance_to_exhaust, map_file, spread_fully }
 import ./recipe { Switch }
 import ./samples { plant }
 
@@ -53,6 +53,7 @@ test "any plant and recipe agree with a plain model" (drawn: [Pipe; 8], actions:
 
   map = valve_map.parse(map_file(pipes))
   var steps = List<Step>(), open_pipes = Map<Int, Pipe>(), heats = false, is_condensed = false
+  var holding = copy always_full
   for action in actions {
     match action {
       :open(pick) => {
@@ -83,6 +84,14 @@ test "any plant and recipe agree with a plain model" (drawn: [Pipe; 8], actions:
       return
     }
 
+    if distance_to_exhaust(open_pipes.values(), holding) is some(distance) {
+      expect found is some(Hazard { step, danger: :trapped(chain, _) })
+        and step == steps.size
+        and chain.valves.size == distance
+      return
+    }
+
+    holding = spread_fully(open_pipes.values(), holding)
     if heats and not is_condensed {
       expect found == Hazard { step: steps.size, danger: :early_heater }
       return

@@ -6,16 +6,30 @@ pub Place is Json
 
 pub type Pipe = (Place, Place)
 
-// How many valves the mixture has to pass to reach the exhaust, by spreading it a valve at a time.
-pub fn distance_to_exhaust(open_pipes: [Pipe]) -> Int? {
-  var filled: List<Place> = [:tank, :still]
-  for distance in 1..Place.all.size {
-    before = copy filled
-    for (a, b) in open_pipes {
-      if before.has(a) { filled.push_unique(b) }
-      if before.has(b) { filled.push_unique(a) }
-    }
+pub const always_full: List<Place> = [:tank, :still]
 
+// Returns these places, and those that are one open valve away from any of them.
+fn spread_once(open_pipes: [Pipe], from: [Place]) -> List<Place> {
+  var filled = copy from
+  for (a, b) in open_pipes {
+    if from.has(a) { filled.push_unique(b) }
+    if from.has(b) { filled.push_unique(a) }
+  }
+
+  filled
+}
+
+pub fn spread_fully(open_pipes: [Pipe], from: [Place]) -> List<Place> {
+  var filled = copy from
+  for _ in Place.all { filled = spread_once(open_pipes, filled) }
+  filled
+}
+
+// How many valves the mixture has to pass to reach the exhaust, by spreading it a valve at a time.
+pub fn distance_to_exhaust(open_pipes: [Pipe], from: [Place] = always_full) -> Int? {
+  var filled = copy from
+  for distance in 1..Place.all.size {
+    filled = spread_once(open_pipes, filled)
     if filled.has(:exhaust) { return distance }
   }
 
