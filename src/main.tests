@@ -401,6 +401,24 @@ test "unknown valves are refused by name, and nothing is stored" {
   })
 }
 
+test "unknown volumes are refused by name, after unknown valves and before any unsafe step" {
+  with_server(() => {
+    step = `{"open": ["V3", "V4"], "recovered": ["trap", "Inlet", "trap"]}`
+    reply = upload(recipe_file([step]))
+    expect reply.status() == 422
+    expect reply.body
+      == `{"error":"unknown_volumes",`
+        + `"message":"The recipe recovers volumes that aren't in the valve map.",`
+        + `"volumes":["trap","Inlet"]}`
+
+    later = `{"recovered": ["inlet", "V1", "trap"]}`
+    expect upload(recipe_file([step, later])).json_at("volumes") == `["trap","Inlet","V1"]`
+    expect upload(recipe_file([step.replace(`"V4"`, `"V4", "V9"`)])).text_at("error")
+      == "unknown_valves"
+    expect stored_count() == 0
+  })
+}
+
 test "a malformed file is refused with the reason" {
   with_server(() => {
     recipe = upload(recipe_file([`{"opne": ["V1"]}`]))
@@ -620,6 +638,7 @@ test "a name of 0 or 201 bytes is refused, wherever it is" {
       safe_recipe().replace("Cooldown 0", name),
       recipe_file([`{"open": ["V1"]}`]).replace("V1", name),
       recipe_file([`{"close": ["V1"]}`]).replace("V1", name),
+      recipe_file([`{"recovered": ["inlet"]}`]).replace("inlet", name),
     ] {
       reply = upload(recipe)
       expect reply.status() == 400 and reply.text_at("error") == "bad_recipe"

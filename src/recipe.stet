@@ -14,6 +14,7 @@ pub type Switch = on | off
 pub data Step {
   open: List<Name> = [],
   close: List<Name> = [],
+  recovered: List<Name> = [],  // Volumes that have been pumped back into the tank.
   still_heater: Switch? = none,
   condensation_complete: Bool = false,
   note: Text = "",  // For the operators. The review doesn't read it.
@@ -75,6 +76,25 @@ pub fn Recipe.unknown_valves(self, map: ValveMap) -> List<Name> {
     }
 
     unknown.extend((step.open + step.close).filter(name => not map.has_valve(name)))
+  }
+
+  unknown.keys()
+}
+
+// Returns each recovered volume's name that isn't in the map, once, in the order of the steps.
+pub fn Recipe.unknown_volumes(self, map: ValveMap) -> List<Name> {
+  claim every name: Name {
+    result.has(name) == (@steps.any(step => step.recovered.has(name)) and not map.has_volume(name))
+  }
+
+  var unknown = Set<Name>()
+  for at, step in @steps {
+    invariant every name: Name {
+      unknown.has(name)
+        == (@steps[..at].any(done => done.recovered.has(name)) and not map.has_volume(name))
+    }
+
+    unknown.extend(step.recovered.filter(name => not map.has_volume(name)))
   }
 
   unknown.keys()

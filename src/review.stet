@@ -8,6 +8,7 @@ pub type Verdict =
   | accepted(Accepted)
   | rejected(Rejection)
   | unknown_valves(List<Name>)
+  | unknown_volumes(List<Name>)
   | bad_recipe(Text)
   | bad_valve_map(Text)
 
@@ -41,10 +42,13 @@ pub fn judge(recipe_file: [u8], map_file: [u8]) -> Verdict {
   claim (result is :bad_valve_map(_))
     == ((recipe.parse(recipe_file) succeeds) and (valve_map.parse(map_file) fails))
 
-  // If both can be read, every safe recipe is accepted, and no unknown valve is passed over.
+  // If both can be read, every safe recipe is accepted, and no unknown name is passed over.
   claim if recipe.parse(recipe_file) returns written and valve_map.parse(map_file) returns plant {
     (result is :accepted(_)) == is_acceptable(written.steps, plant)
       and (result is :unknown_valves(_)) == not safety.names_known_valves(written.steps, plant)
+      and (result is :unknown_volumes(_))
+        == (safety.names_known_valves(written.steps, plant)
+          and not safety.names_known_volumes(written.steps, plant))
   }
 
   claim if result is :accepted(accepted) {
@@ -63,11 +67,19 @@ pub fn judge(recipe_file: [u8], map_file: [u8]) -> Verdict {
       and names == recipe.parse(recipe_file).unknown_valves(valve_map.parse(map_file))
   }
 
+  claim if result is :unknown_volumes(names) {
+    not names.is_empty()
+      and names == recipe.parse(recipe_file).unknown_volumes(valve_map.parse(map_file))
+  }
+
   cooldown = recipe.parse(recipe_file) catch e { return :bad_recipe(e.message) }
   map = valve_map.parse(map_file) catch e { return :bad_valve_map(e.message) }
 
-  unknown = cooldown.unknown_valves(map)
-  if not unknown.is_empty() { return :unknown_valves(unknown) }
+  valves = cooldown.unknown_valves(map)
+  if not valves.is_empty() { return :unknown_valves(valves) }
+
+  volumes = cooldown.unknown_volumes(map)
+  if not volumes.is_empty() { return :unknown_volumes(volumes) }
 
   if safety.first_hazard(map, cooldown.steps) is some(hazard) {
     return :rejected(Rejection { hazard, map })
@@ -82,5 +94,7 @@ pub fn judge(recipe_file: [u8], map_file: [u8]) -> Verdict {
 }
 
 spec fn is_acceptable(steps: [recipe.Step], map: ValveMap) -> Bool {
-  safety.names_known_valves(steps, map) and safety.is_safe_through(steps.size, steps, map)
+  safety.names_known_valves(steps, map)
+    and safety.names_known_volumes(steps, map)
+    and safety.is_safe_through(steps.size, steps, map)
 }

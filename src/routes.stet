@@ -135,6 +135,14 @@ fn reply_to(verdict: Verdict) -> Response {
       and reply.valves == names
   }
 
+  claim if succeeds and verdict is :unknown_volumes(names) {
+    result.status == 422
+      and result.bytes() is some(body)
+      and json.try_decode<UnknownVolumesReply>(body) is some(reply)
+      and reply.error == "unknown_volumes"
+      and reply.volumes == names
+  }
+
   claim if succeeds and verdict is :bad_recipe(_) | :bad_valve_map(_) { result.status == 400 }
 
   match verdict {
@@ -146,6 +154,10 @@ fn reply_to(verdict: Verdict) -> Response {
     :unknown_valves(valves) => {
       message = "The recipe names valves that aren't in the valve map."
       refuse(422, UnknownValvesReply { error: "unknown_valves", message, valves })
+    }
+    :unknown_volumes(volumes) => {
+      message = "The recipe recovers volumes that aren't in the valve map."
+      refuse(422, UnknownVolumesReply { error: "unknown_volumes", message, volumes })
     }
     :bad_recipe(message) => refuse(400, MalformedReply { error: "bad_recipe", message })
     :bad_valve_map(message) => refuse(400, MalformedReply { error: "bad_valve_map", message })
@@ -174,6 +186,7 @@ fn refuse<T: Json>(status: u16, body: T) -> Response {
 
 data MalformedReply is Json { error: Text, message: Text }
 data UnknownValvesReply is Json { error: Text, message: Text, valves: List<Name> }
+data UnknownVolumesReply is Json { error: Text, message: Text, volumes: List<Name> }
 
 data UnsafeReply is Json {
   error: Text,

@@ -130,6 +130,12 @@ pub spec fn names_known_valves(steps: [Step], map: ValveMap) -> Bool {
   }
 }
 
+pub spec fn names_known_volumes(steps: [Step], map: ValveMap) -> Bool {
+  every step in steps {
+    every name in step.recovered { map.volumes.has(name) }
+  }
+}
+
 pub spec fn is_safe_through(count: Int, steps: [Step], map: ValveMap) -> Bool {
   count <= steps.size and every at in 0..count { is_last_step_safe(steps[..at + 1], map) }
 }

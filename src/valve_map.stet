@@ -32,6 +32,7 @@ pub type ValveMap {
   pub readonly pump_exhaust: Size,
   pub readonly valves_at: List<List<Size>>,  // The valves that touch each volume.
   valve_numbers: Map<Text, Size>,            // by name
+  volume_numbers: Map<Text, Size>,           // by name
 }
   claim @mixture_tank < @volumes.size and @still < @volumes.size and @pump_exhaust < @volumes.size
   claim every valve in @valves { valve.a < @volumes.size and valve.b < @volumes.size }
@@ -39,6 +40,10 @@ pub type ValveMap {
   claim every number, valve in @valves { @valve_numbers.get(valve.name) == number }
   claim every name, number in @valve_numbers {
     number < @valves.size and @valves[number].name == name
+  }
+  claim every number, name in @volumes { @volume_numbers.get(name) == number }
+  claim every name, number in @volume_numbers {
+    number < @volumes.size and @volumes[number] == name
   }
 
 pub fn ValveMap.has_valve(self, name: Str) -> Bool {
@@ -51,6 +56,12 @@ pub fn ValveMap.valve_number(self, name: Str) -> Size {
   proved require @has_valve(name)
 
   @valve_numbers.get(name) else panic("unknown valves are refused before a recipe is walked")
+}
+
+pub fn ValveMap.has_volume(self, name: Name) -> Bool {
+  claim result == @volumes.has(name)
+
+  @volume_numbers.has(name)
 }
 
 pub fn parse(file: [u8]) -> ValveMap {
@@ -79,12 +90,19 @@ fn from_file(file: MapFile) -> ValveMap {
     fail Malformed { message: "it has over {max_valves} valves" }
   }
 
+  var volume_numbers = Map<Text, Size>()
   for at, name in file.volumes {
     invariant has_no_repeats(file.volumes[..at])
+    invariant every earlier in 0..at { volume_numbers.get(file.volumes[earlier]) == earlier }
+    invariant every known, number in volume_numbers {
+      number < at and file.volumes[number] == known
+    }
 
-    if file.volumes[..at].has(name) {
+    if volume_numbers.has(name) {
       fail Malformed { message: "the volume {name} is listed twice" }
     }
+
+    volume_numbers[name] = at
   }
 
   mixture_tank = volume_number(file.volumes, file.mixture_tank)
@@ -125,6 +143,7 @@ fn from_file(file: MapFile) -> ValveMap {
     pump_exhaust,
     valves_at,
     valve_numbers,
+    volume_numbers,
   }
 }
 
