@@ -12,6 +12,7 @@ import ./small_plants { Pipe, Place, distance_to_exhaust, map_file, spread_fully
 
 const example_map: Str = embed "../example/valve-map.json"
 const example_safe: Str = embed "../example/safe.json"
+const example_recovering: Str = embed "../example/recovering.json"
 const example_leaky: Str = embed "../example/leaky.json"
 
 with scenarios
@@ -212,9 +213,93 @@ test "a leak from the tank or the still is reported, though trapped mixture is n
   })
 }
 
+fn recovering_recipe() -> Text {
+  recipe_file([
+    `{"open": ["V1", "V5"]}`,
+    `{"close": ["V1"], "recovered": ["inlet", "pump line"], "note": "Recover."}`,
+    `{"open": ["V4"]}`,
+  ])
+}
+
+test "a line that's been recovered may be pumped out" {
+  with_server(() => {
+    expect upload(recovering_recipe(), example_map).status() == 201
+  })
+}
+
+test "a recovered volume may be filled again, and that later step is the one that's named" {
+  with_server(() => {
+    expect trap_in([
+      `{"open": ["V1"]}`,
+      `{"close": ["V1"], "recovered": ["inlet"]}`,
+      `{"open": ["V2"]}`,
+      `{"close": ["V2"]}`,
+      `{"open": ["V4", "V5"], "still_heater": "on"}`,
+    ]) == (5, `["V5","V4"]`, `["inlet","pump line","exhaust"]`, 3)
+  })
+}
+
+test "a recovery doesn't make its own step safe, and a bad one is reported after a leak" {
+  with_server(() => {
+    (fill, shut) = (`{"open": ["V1", "V5"]}`, `{"close": ["V1"]}`)
+    hasty = `{"close": ["V1"], "open": ["V4"], "recovered": ["inlet", "pump line"]}`
+    expect rejection_of([fill, hasty])
+      == ("unsafe_changeover", 2, `["V1","V5","V4"]`, `["tank","inlet","pump line","exhaust"]`)
+    expect trap_in([fill, shut, `{"open": ["V4"], "recovered": ["pump line"]}`])
+      == (3, `["V4"]`, `["pump line","exhaust"]`, 1)
+  })
+}
+
+// Uploads a recipe whose second step has a bad recovery, and returns the volumes and the message.
+fn bad_recovery_in(first: Str, second: Str) -> (Text, Text) {
+  reply = upload(recipe_file([first, second]))
+  expect reply.status() == 422 and reply.text_at("error") == "bad_recovery"
+  expect reply.int_at("step") == 2 and reply.json_at("valves") == "[]"
+  expect stored_count() == 0
+  (reply.json_at("volumes"), reply.text_at("message").trim_prefix("Step 2 can't recover "))
+}
+
+test "a recovered volume has to be open to the tank when its step begins" {
+  no_path = "which has no open path to the tank when the step begins."
+  with_server(() => {
+    expect bad_recovery_in(`{"open": ["V3"]}`, `{"close": ["V3"], "recovered": ["pump line"]}`)
+      == (`["pump line"]`, "pump line, {no_path}")
+    expect bad_recovery_in(`{}`, `{"recovered": ["pump line", "exhaust", "inlet", "pump line"]}`)
+      == (`["pump line","exhaust","inlet"]`, "pump line, {no_path}")
+  })
+}
+
+test "a recovered volume has to be shut off once its step is done" {
+  fill = `{"open": ["V1", "V5"]}`
+  with_server(() => {
+    expect bad_recovery_in(fill, `{"close": ["V1"], "recovered": ["pump line"]}`)
+      == (`["pump line"]`, "pump line, which has an open path to inlet once the step is done.")
+    expect bad_recovery_in(fill, `{"recovered": ["pump line", "inlet"]}`)
+      == (
+        `["pump line","inlet"]`,
+        "pump line, which has an open path to tank once the step is done.",
+      )
+    expect bad_recovery_in(
+      `{"open": ["V1", "V2"]}`,
+      `{"close": ["V1"], "recovered": ["inlet", "still"]}`,
+    ) == (`["inlet","still"]`, "inlet, which has an open path to still once the step is done.")
+  })
+}
+
+test "the tank and the still can't be recovered, which is reported ahead of the heater" {
+  with_server(() => {
+    step = `{"close": ["V1", "V2"], "recovered": ["still", "inlet"], "still_heater": "on"}`
+    expect bad_recovery_in(`{"open": ["V1", "V2"]}`, step)
+      == (`["still"]`, "still, which always holds mixture.")
+    expect bad_recovery_in(`{}`, `{"recovered": ["tank"]}`)
+      == (`["tank"]`, "tank, which always holds mixture.")
+  })
+}
+
 test "the examples get the replies that README.md shows" {
   with_server(() => {
     expect upload(example_safe, example_map).status() == 201
+    expect upload(example_recovering, example_map).status() == 201
 
     leak = upload(example_leaky, example_map)
     expect leak.status() == 422

@@ -31,6 +31,7 @@ pub type Rejection { pub readonly hazard: Hazard, pub readonly map: ValveMap }
   claim if @hazard.danger is :trapped(chain, _) {
     chain.is_path(@map) and chain.volumes[0] < @map.volumes.size
   }
+  claim if @hazard.danger is :bad_recovery(bad) { bad.fits(@map) }
 
 pub fn judge(recipe_file: [u8], map_file: [u8]) -> Verdict {
   // Every upload gets a verdict.

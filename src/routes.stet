@@ -204,6 +204,8 @@ spec fn UnsafeReply.reports(self, rejection: Rejection) -> Bool {
     :changeover(chain) => @error == "unsafe_changeover" and @names(chain, rejection.map)
     :trapped(chain, filled_at) =>
       @error == "trapped_mixture" and @names(chain, rejection.map) and @filled_at == filled_at
+    :bad_recovery(bad) =>
+      @error == "bad_recovery" and @names(Chain { volumes: bad.volumes, valves: [] }, rejection.map)
     :early_heater => @error == "early_heater" and @valves.is_empty() and @volumes.is_empty()
   }
 }
@@ -237,6 +239,17 @@ fn unsafe_reply(rejection: Rejection) -> UnsafeReply {
           "Step {step} can open {path} while its valves move. Close first, in a step of its own."
         UnsafeReply { error: "unsafe_changeover", message, step, valves, volumes }
       }
+    }
+    :bad_recovery(bad) => {
+      volumes = bad.volumes.map(volume => map.volumes[volume])
+      fault: Text = match bad.fault {
+        :tank_or_still => "always holds mixture"
+        :no_path_to_tank => "has no open path to the tank when the step begins"
+        :left_open(other) => "has an open path to {map.volumes[other]} once the step is done"
+      }
+
+      message = "Step {step} can't recover {volumes[0]}, which {fault}."
+      UnsafeReply { error: "bad_recovery", message, step, volumes }
     }
     :early_heater => {
       message = "Step {step} heats the still before condensation is recorded as complete."

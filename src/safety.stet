@@ -3,6 +3,7 @@ import bitset { BitSet }
 import ./documents { Name }
 import ./leaks { Chain, Trail }
 import ./recipe { Step }
+import ./recovery { BadRecovery }
 import ./valve_map { ValveMap }
 import ./valve_states
 
@@ -11,6 +12,7 @@ pub type Danger =
   | leak(Chain)
   | changeover(Chain)
   | trapped(chain: Chain, filled_at: Size)
+  | bad_recovery(BadRecovery)
   | early_heater
 
 // Steps are numbered from 1, so `steps[..step]` are those that have been done when it's unsafe.
@@ -25,10 +27,10 @@ pub data Plant {
   is_condensed: Bool = false,
 }
 
-// The steps' valves have to be in the map. If a step has several dangers, the first in `Danger` is
-// reported.
+// The steps' valves and volumes have to be in the map. If a step has several dangers, the first in
+// `Danger` is reported.
 pub fn first_hazard(map: ValveMap, steps: [Step]) -> Hazard? {
-  proved require names_known_valves(steps, map)
+  proved require names_known_valves(steps, map) and names_known_volumes(steps, map)
   claim if result is none { is_safe_through(steps.size, steps, map) }
 
   // A hazard is real, no earlier step has one, and its own step has none that comes before it.
@@ -63,17 +65,19 @@ fn Plant.new(map: ValveMap) -> Plant {
 
 // The plant has to be as the earlier steps left it. After a danger, it's of no further use.
 fn Plant.do_last_step(edit self, map: ValveMap, done: [Step]) -> Danger? {
-  proved require not done.is_empty() and names_known_valves(done, map)
-  proved require @is_left_by(done[..done.size - 1], map)
+  proved require names_known_valves(done, map) and names_known_volumes(done, map)
+  proved require not done.is_empty() and @is_left_by(done[..done.size - 1], map)
   claim (result is none) == is_last_step_safe(done, map)
   claim if result is some(danger) { danger.is_first_in(done, map) } else { @is_left_by(done, map) }
 
   step = done[done.size - 1]
 
+  open_before = copy @open
+  valve_states.move_valves(edit @open, map, step)
+
   // The valves that are open before the step or after it may all be open while it's being done.
   var open_at_once = copy @open
-  valve_states.move_valves(edit @open, map, step)
-  open_at_once.add_all(@open)
+  open_at_once.add_all(open_before)
 
   // The tank and the still always hold mixture, so any leak from them is found here too.
   if leaks.find_chain(map, open_at_once, @holding, map.pump_exhaust) is some(trapped) {
@@ -82,10 +86,14 @@ fn Plant.do_last_step(edit self, map: ValveMap, done: [Step]) -> Danger? {
     return :trapped(trapped, @filled_at[trapped.volumes[0]])
   }
 
+  recovered = step.recovered.map(name => map.volume_number(name))
+  if recovery.check(map, recovered, open_before, @open) is some(bad) { return :bad_recovery(bad) }
+
   var filled = leaks.spread(map, open_at_once, @holding)
   filled.remove_all(@holding)
   for volume in filled.list() { @filled_at[volume] = done.size }
   @holding.add_all(filled)
+  @holding.remove_all(BitSet.of(recovered))
 
   if step.still_heater is some(switch) { @is_heater_on = switch is :on }
   if step.condensation_complete { @is_condensed = true }
@@ -116,7 +124,12 @@ pub spec fn Danger.is_first_in(self, done: [Step], map: ValveMap) -> Bool {
     :trapped(chain, filled_at) => may_vent_during(done, chain, map)
       and filled_at == last_filled_at(done[..done.size - 1], chain.volumes[0], map)
       and is_tight(done, map)
-    :early_heater => heats_early(done) and keeps_mixture(done, map)
+    :bad_recovery(bad) => bad.fits(map)
+      and (every volume: Size {
+        bad.volumes.has(volume) == is_badly_recovered(done, volume, map)
+      })
+      and keeps_mixture(done, map)
+    :early_heater => heats_early(done) and keeps_mixture(done, map) and recovers_validly(done, map)
   }
 }
 
@@ -141,7 +154,7 @@ pub spec fn is_safe_through(count: Int, steps: [Step], map: ValveMap) -> Bool {
 }
 
 pub spec fn is_last_step_safe(done: [Step], map: ValveMap) -> Bool {
-  not heats_early(done) and keeps_mixture(done, map)
+  not heats_early(done) and keeps_mixture(done, map) and recovers_validly(done, map)
 }
 
 // Whether the last step lets no mixture out, wherever it was when the step began.
@@ -175,11 +188,14 @@ pub spec fn may_vent_during(done: [Step], chain: Chain, map: ValveMap) -> Bool {
     and every valve in chain.valves { may_be_open_during(done, map.valves[valve].name) }
 }
 
-// The tank and the still always hold mixture, and another volume does once it's been reached.
+// The tank and the still always hold mixture. Another volume does from when it's reached until it's
+// recovered.
 pub spec fn holds_after(done: [Step], volume: Size, map: ValveMap) -> Bool {
   decreases (done.size, 1)
 
-  volume == map.mixture_tank or volume == map.still or is_reached_during(done, volume, map)
+  volume == map.mixture_tank
+    or volume == map.still
+    or (is_reached_during(done, volume, map) and not is_recovered(done, volume, map))
 }
 
 // In the last step, mixture spreads from every volume that held it, which includes staying there.
@@ -204,6 +220,41 @@ pub spec fn last_filled_at(done: [Step], volume: Size, map: ValveMap) -> Int {
   if done.is_empty() { return 0 }
   earlier = done[..done.size - 1]
   if holds_after(earlier, volume, map) { last_filled_at(earlier, volume, map) } else { done.size }
+}
+
+// Whether the last step lists this volume.
+pub spec fn is_recovered(done: [Step], volume: Size, map: ValveMap) -> Bool {
+  last = done.last() else return false
+  volume < map.volumes.size and last.recovered.has(map.volumes[volume])
+}
+
+pub spec fn recovers_validly(done: [Step], map: ValveMap) -> Bool {
+  every volume in 0..map.volumes.size { not is_badly_recovered(done, volume, map) }
+}
+
+pub spec fn is_badly_recovered(done: [Step], volume: Size, map: ValveMap) -> Bool {
+  is_recovered(done, volume, map) and not can_recover(done, volume, map)
+}
+
+// It's open to the tank when the last step begins. Once that's done, it's shut off from the tank,
+// the still and every volume that the step doesn't list.
+pub spec fn can_recover(done: [Step], volume: Size, map: ValveMap) -> Bool {
+  not done.is_empty()
+    and volume != map.mixture_tank
+    and volume != map.still
+    and is_joined_after(done[..done.size - 1], map.mixture_tank, volume, map)
+    and every other in 0..map.volumes.size {
+      if is_joined_after(done, other, volume, map) {
+        other != map.mixture_tank and other != map.still and is_recovered(done, other, map)
+      }
+    }
+}
+
+pub spec fn is_joined_after(done: [Step], from: Size, to: Size, map: ValveMap) -> Bool {
+  any trail: Trail {
+    trail.leads(from, to, map)
+      and every valve in trail.valves { is_open_after(done, map.valves[valve].name) }
+  }
 }
 
 pub spec fn heats_early(done: [Step]) -> Bool {
@@ -265,7 +316,7 @@ pub proof fn vent_stays_shut(map: ValveMap, steps: [Step], at: Size, valve: Size
 // No step is blamed for a changeover that can't happen. Its chain is open once the step's valves
 // have opened, if none has closed yet.
 pub proof fn changeover_can_happen(map: ValveMap, steps: [Step], moved: Step) {
-  require names_known_valves(steps, map)
+  require names_known_valves(steps, map), names_known_volumes(steps, map)
   claim if first_hazard(map, steps) is some(Hazard { step, danger: :changeover(chain) }) {
     if moved.open == steps[step - 1].open and moved.close.is_empty() {
       leaks_after(steps[..step - 1] + [moved], chain, map)

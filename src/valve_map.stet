@@ -64,6 +64,13 @@ pub fn ValveMap.has_volume(self, name: Name) -> Bool {
   @volume_numbers.has(name)
 }
 
+pub fn ValveMap.volume_number(self, name: Name) -> Size {
+  proved require @volumes.has(name)
+  claim result < @volumes.size and @volumes[result] == name
+
+  @volume_numbers.get(name) else panic("unknown volumes are refused before a recipe is walked")
+}
+
 pub fn parse(file: [u8]) -> ValveMap {
   claim terminates
   claim never panics
