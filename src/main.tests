@@ -312,14 +312,16 @@ test "the examples get the replies that README.md shows" {
 
 type Move = leave | open | close
 
-// What a step does to each valve and to the heater, and whether it records condensation.
-data DrawnStep { moves: List<Move>, heats: Bool?, condenses: Bool }
+// What a step does to each valve and to the heater, whether it records condensation, and what it
+// recovers.
+data DrawnStep { moves: List<Move>, heats: Bool?, condenses: Bool, recovers: List<Place> = [] }
 
 fn DrawnStep.json(self, valve_count: Size) -> Text {
   valves = List.filled_by(valve_count, at => (@moves[at], "V{at}"))
   var step = json.object()
     .put("open", valves.filter(valve => valve.0 is :open).map(valve => valve.1[..]))
     .put("close", valves.filter(valve => valve.0 is :close).map(valve => valve.1[..]))
+    .put("recovered", @recovers)
     .put("condensation_complete", @condenses)
   if @heats is some(is_on) {
     step = step.put("still_heater", if is_on { "on" } else { "off" })
@@ -346,6 +348,19 @@ fn DrawnStep.states_from(self, before: OpenPipes, pipes: [Pipe]) -> List<OpenPip
   }
 
   states
+}
+
+// Returns the places that this step lists and can't recover, once each.
+fn DrawnStep.bad_recoveries(self, before: OpenPipes, after: OpenPipes) -> List<Place> {
+  var bad = List<Place>()
+  for place in @recovers {
+    had_path = spread_fully(before.values(), [place]).has(:tank)
+    is_shut_off = spread_fully(after.values(), [place])
+      .all(joined => joined is not :tank | :still and @recovers.has(joined))
+    if place is :tank | :still or not had_path or not is_shut_off { bad.push_unique(place) }
+  }
+
+  bad
 }
 
 // The places that hold mixture, and the step in which each was filled.
@@ -405,6 +420,7 @@ fn upload_and_check(pipes: [Pipe], steps: [DrawnStep]) -> Bool {
   for at, step in steps {
     states = step.states_from(open, pipes)
     open = states[states.size - 1]
+    bad = step.bad_recoveries(states[0], open)
     heats = step.heats else heats
     is_condensed = is_condensed or step.condenses
     if distance_to_exhaust(open.values()) is some(distance) {
@@ -424,10 +440,19 @@ fn upload_and_check(pipes: [Pipe], steps: [DrawnStep]) -> Bool {
       return false
     }
 
+    if not bad.is_empty() {
+      expect reply.status() == 422 and reply.text_at("error") == "bad_recovery"
+      expect reply.int_at("step") == at + 1
+      expect reply.json_at("valves") == "[]" and reply.json_at("volumes") == json.encode(bad)
+      expect reply.text_at("message").starts_with("Step {at + 1} can't recover {bad[0].name}, ")
+      return false
+    }
+
     for place in states.flat_map(state => spread_fully(state.values(), held)) {
       if not holding.has(place) { holding[place] = at + 1 }
     }
 
+    holding.retain((place, _) => not step.recovers.has(place))
     if heats and not is_condensed {
       expect reply.status() == 422 and reply.text_at("error") == "early_heater"
       expect reply.int_at("step") == at + 1
@@ -474,6 +499,47 @@ test "on any small plant, the reply agrees with a plain model" (seed: u64) {
     }
 
     expect stored_count() == accepted_count
+  })
+}
+
+// Steps that are drawn blindly seldom recover anything, or get far enough to vent what they
+// trapped. These keep clear of the tank's and the still's leaks, and often shut off and recover
+// some of what's open to the tank.
+fn draw_recovering_steps(pipes: [Pipe], edit rng: random.Rng) -> List<DrawnStep> {
+  var steps = List<DrawnStep>(), open = OpenPipes()
+  for _ in 0..16 {
+    var step = DrawnStep { moves: List.filled(8, Move.leave), heats: none, condenses: false }
+    step.moves[rng.below(pipes.size)] = :close
+    step.moves[rng.below(pipes.size)] = :open
+    for place in spread_fully(open.values(), [:tank]) {
+      if place is :tank | :still or rng.below(2) == 0 { continue }
+      step.recovers.push(place)
+    }
+
+    for number, (a, b) in pipes {
+      is_on_edge = step.recovers.has(a) != step.recovers.has(b)
+      if is_on_edge and rng.below(12) > 0 { step.moves[number] = :close }
+    }
+
+    if rng.below(40) == 0 { step.recovers.push(Place.all[rng.below(Place.all.size)]) }
+    rng.shuffle(edit step.recovers)
+
+    states = step.states_from(open, pipes)
+    if states.any(state => distance_to_exhaust(state.values()) is not none) { continue }
+    open = states[states.size - 1]
+    steps.push(step)
+  }
+
+  steps + draw_steps(edit rng)[..1]
+}
+
+test "on any small plant, recoveries agree with the plain model too" (seed: u64) {
+  with_server(() => {
+    var rng = random.new(seed)
+    for _ in 0..10 {
+      pipes = draw_pipes(edit rng)
+      _ = upload_and_check(pipes, draw_recovering_steps(pipes, edit rng))
+    }
   })
 }
 
