@@ -53,7 +53,7 @@ pub fn first_hazard(map: ValveMap, steps: [Step]) -> Hazard? {
   none
 }
 
-fn Plant.new(map: ValveMap) -> Plant {
+pub fn Plant.new(map: ValveMap) -> Plant {
   claim result.is_left_by([], map)
 
   Plant {
@@ -64,7 +64,7 @@ fn Plant.new(map: ValveMap) -> Plant {
 }
 
 // The plant has to be as the earlier steps left it. After a danger, it's of no further use.
-fn Plant.do_last_step(edit self, map: ValveMap, done: [Step]) -> Danger? {
+pub fn Plant.do_last_step(edit self, map: ValveMap, done: [Step]) -> Danger? {
   proved require names_known_valves(done, map) and names_known_volumes(done, map)
   proved require not done.is_empty() and @is_left_by(done[..done.size - 1], map)
   claim (result is none) == is_last_step_safe(done, map)
@@ -105,6 +105,9 @@ fn Plant.do_last_step(edit self, map: ValveMap, done: [Step]) -> Danger? {
 // Whether this is the state once these steps are done.
 pub spec fn Plant.is_left_by(self, done: [Step], map: ValveMap) -> Bool {
   (every number, valve in map.valves { @open.has(number) == is_open_after(done, valve.name) })
+    and (every number: Int {
+      if @open.has(number) { 0 <= number < map.valves.size }
+    })
     and leaks.are_volumes(@holding, map)
     and @filled_at.size == map.volumes.size
     and (every volume in 0..map.volumes.size {

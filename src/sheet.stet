@@ -1,0 +1,114 @@
+// The operators' sheet, which gives the state of the plant after each of a recipe's safe steps.
+import json { Json }
+import ./documents { Name }
+import ./recipe { Step, Switch }
+import ./review { Verdict }
+import ./safety { Plant }
+import ./valve_map { ValveMap }
+
+const page_size = 50
+
+pub data Row is Json {
+  step: Size,
+  note: Text? = none,
+  open_valves: List<Name>,
+  holding_mixture: List<Name>,
+  still_heater: Switch,
+}
+
+// The verdict is today's, which may not be the one that the files were stored with.
+pub data Page { rows: List<Row>, next: Size?, verdict: Verdict }
+
+// Steps are numbered from 1.
+pub fn page(recipe_file: [u8], map_file: [u8], from: Size) -> Page {
+  proved require from >= 1
+  claim terminates
+  claim never panics
+  claim identical(result.verdict, review.judge(recipe_file, map_file))
+
+  // It has the next 50 of the steps that passed, or as many as are left.
+  claim result.rows.size == max(0, min(50, passed_count(result.verdict) - from + 1))
+  claim if from + 50 <= passed_count(result.verdict) {
+    result.next is some(next) and next == from + 50
+  } else {
+    result.next is none
+  }
+
+  // Each of those is safe, and is shown in the very terms that define what's safe.
+  claim every at, row in result.rows {
+    steps = recipe.parse(recipe_file).steps
+    map = valve_map.parse(map_file)
+    row.step == from + at
+      and safety.is_safe_through(row.step, steps, map)
+      and row.shows(steps[..row.step], map)
+  }
+
+  verdict = review.judge(recipe_file, map_file)
+  passed = passed_count(verdict)
+  if from > passed { return Page { rows: [], next: none, verdict } }
+
+  cooldown = recipe.parse(recipe_file) catch _ { panic("the review has read it") }
+  map = valve_map.parse(map_file) catch _ { panic("the review has read it") }
+  last = min(from + page_size - 1, passed)
+  rows = rows_of(map, cooldown.steps[..last], from)
+  Page { rows, next: if last < passed { last + 1 } else { none }, verdict }
+}
+
+// How many steps the review walked through without finding a fault.
+fn passed_count(verdict: Verdict) -> Int {
+  match verdict {
+    :accepted(accepted) => accepted.step_count
+    :rejected(rejection) => rejection.hazard.step - 1
+    :unknown_valves(_) | :unknown_volumes(_) | :bad_recipe(_) | :bad_valve_map(_) => 0
+  }
+}
+
+fn rows_of(map: ValveMap, steps: [Step], from: Size) -> List<Row> {
+  proved require safety.names_known_valves(steps, map) and safety.names_known_volumes(steps, map)
+  proved require 1 <= from <= steps.size and safety.is_safe_through(steps.size, steps, map)
+  claim result.size == steps.size - from + 1
+  claim every at, row in result { row.step == from + at and row.shows(steps[..from + at], map) }
+
+  var plant = Plant.new(map), rows = List<Row>()
+  for at in 0..steps.size {
+    invariant plant.is_left_by(steps[..at], map) and rows.size == max(0, at - from + 1)
+    invariant every index, row in rows {
+      row.step == from + index and row.shows(steps[..from + index], map)
+    }
+
+    done = steps[..at + 1]
+    if plant.do_last_step(map, done) is not none { panic("the review has passed this step") }
+    if done.size >= from { rows.push(row_of(plant, map, done)) }
+  }
+
+  rows
+}
+
+fn row_of(plant: Plant, map: ValveMap, done: [Step]) -> Row {
+  proved require not done.is_empty() and plant.is_left_by(done, map)
+  claim result.step == done.size and result.shows(done, map)
+
+  note = done[done.size - 1].note
+  Row {
+    step: done.size,
+    note: if note.is_empty() { none } else { note },
+    open_valves: plant.open.list().map(valve => map.valves[valve].name),
+    holding_mixture: plant.holding.list().map(volume => map.volumes[volume]),
+    still_heater: if plant.is_heater_on { :on } else { :off },
+  }
+}
+
+// Whether the row has the last step's note, and just the state that these steps leave.
+pub spec fn Row.shows(self, done: [Step], map: ValveMap) -> Bool {
+  not done.is_empty()
+    and (@note else "") == done[done.size - 1].note
+    and (@still_heater is :on) == safety.is_heater_on_after(done)
+    and (every name in @open_valves { map.valves.any(valve => valve.name == name) })
+    and (every valve in map.valves {
+      @open_valves.has(valve.name) == safety.is_open_after(done, valve.name)
+    })
+    and (every name in @holding_mixture { map.volumes.has(name) })
+    and every volume, name in map.volumes {
+      @holding_mixture.has(name) == safety.holds_after(done, volume, map)
+    }
+}
