@@ -1,5 +1,7 @@
 // Keeps accepted reviews for the operators.
 import codec
+import error
+import io
 import sha256
 import server/attachments
 import server/rules
@@ -69,6 +71,45 @@ pub fn save(accepted: Accepted) -> Saved {
 }
 
 pub fn find(id: Str) -> Review? { database.state().reviews.get(id) }
+
+// A review's two files, as they were uploaded.
+pub data Files { recipe: List<u8>, valve_map: List<u8> }
+
+// Fails with 503 unless the disk has an intact copy of both files.
+pub fn read_files(id: Str) -> Files {
+  folder: Path = "{database.upload_folder().path}/blobs"
+  loop {
+    review = error.found(find(id))
+    entries = io.list(folder) catch _ { fail error.unavailable("the stored files can't be listed") }
+    if read_copy(review.recipe, folder, entries) is some(recipe)
+        and read_copy(review.valve_map, folder, entries) is some(valve_map) {
+      return Files { recipe, valve_map }
+    }
+
+    // A repeated upload may have replaced these copies since they were listed.
+    if find(id) == review { fail error.unavailable("a stored file is lost or damaged") }
+  }
+}
+
+// `attachments` can only send a file to a client, and keeps its name on the disk private. So this
+// looks for it by its size and hash. A copy has the upload, then 4 bytes for each 64 KiB of that,
+// and then 16 more.
+fn read_copy(file: attachments.File, folder: Path, entries: [io.Entry]) -> List<u8>? {
+  claim if result is some(contents) { codec.hex(sha256.sha256(contents)) == file.sha256 }
+
+  size = file.blob.size
+  stored_size = size + 4 * size.ceil_div(65_536) + 16
+  for entry in entries {
+    if entry.stat.size != stored_size { continue }
+
+    // One that can't be read may be another review's.
+    var contents = io.read("{folder}/{entry.name}", stored_size) catch _ { continue }
+    contents.truncate(size)
+    if codec.hex(sha256.sha256(contents)) == file.sha256 { return contents }
+  }
+
+  none
+}
 
 // A repeat's files take the place of the stored copies, which the disk may have lost or damaged.
 fn add_or_renew(edit state: State, id: Str, row: Review) -> Saved {

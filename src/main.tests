@@ -729,7 +729,7 @@ test "each review keeps its own two files, through a power loss" {
 
 test "an unknown review isn't found, and a known one can't be changed" {
   with_server(() => {
-    for path in ["/reviews/x", "/reviews/x/recipe", "/reviews/x/valve-map"] {
+    for path in ["/reviews/x", "/reviews/x/steps", "/reviews/x/recipe", "/reviews/x/valve-map"] {
       expect anonymous().get(path).status() == 404
     }
 
@@ -1095,5 +1095,51 @@ test "an older review that would now be rejected isn't mended by sending its fil
     expect_hasty_rejection(upload(hasty_recipe(), example_map))
     expect_only_older_review()
     expect anonymous().get("/reviews/{older_id}/recipe").status() == 503
+  })
+}
+
+fn sheet_of(id: Str, query: Str = "") -> Reply { anonymous().get("/reviews/{id}/steps{query}") }
+
+test "the sheet gives the state after each step, and its note if it has one" {
+  with_server(() => {
+    sheet = sheet_of(upload(recovering_recipe(), example_map).text_at("id"))
+    expect sheet.status() == 200 and sheet.header("content-type") == "application/json"
+    expect sheet.body
+      == `{"steps":[`
+        + `{"step":1,"open_valves":["V1","V5"],`
+        + `"holding_mixture":["tank","inlet","still","pump line"],"still_heater":"off"},`
+        + `{"step":2,"note":"Recover.","open_valves":["V5"],`
+        + `"holding_mixture":["tank","still"],"still_heater":"off"},`
+        + `{"step":3,"open_valves":["V4","V5"],`
+        + `"holding_mixture":["tank","still"],"still_heater":"off"}`
+        + `],"next":null,"refusal":null}`
+  })
+}
+
+test "the safe example's sheet ends with the mixture circulating" {
+  with_server(() => {
+    expect sheet_of(upload(example_safe, example_map).text_at("id")).json_at("steps.4")
+      == `{"step":5,"note":"Circulate.","open_valves":["V2","V3","V5"],`
+        + `"holding_mixture":["tank","inlet","still","pump line"],"still_heater":"on"}`
+  })
+}
+
+test "the sheet has 50 steps at a time, from any of the recipe's steps and no others" {
+  with_server(() => {
+    id = upload(recipe_file(List.filled(120, `{}`)), example_map).text_at("id")
+    for (query, first, last, next) in [
+      ("", 1, 50, "51"),
+      ("?from=51", 51, 100, "101"),
+      ("?from=71", 71, 120, "null"),
+      ("?from=120", 120, 120, "null"),
+    ] {
+      page = sheet_of(id, query)
+      expect page.int_at("steps.size") == last - first + 1 and page.json_at("next") == next
+      for step in first..=last { expect page.int_at("steps.{step - first}.step") == step }
+    }
+
+    for from in ["0", "121", "zz", "-1", "1.5", "", "99999999999999999999"] {
+      expect sheet_of(id, "?from={from}").status() == 400
+    }
   })
 }

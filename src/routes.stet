@@ -11,6 +11,7 @@ import ./documents { Name }
 import ./leaks { Chain }
 import ./recipe
 import ./review { Rejection, Verdict }
+import ./sheet
 import ./state { database, Review }
 import ./valve_map { ValveMap }
 
@@ -19,6 +20,7 @@ const max_upload_bytes = 2_000_000
 pub fn add_routes(edit router: http.Router<()>) {
   router.read("GET /reviews", list)
   router.read("GET /reviews/:id", show)
+  router.read("GET /reviews/:id/steps", show_steps)
   router.stream("GET /reviews/:id/recipe", download_recipe)
   router.stream("GET /reviews/:id/valve-map", download_valve_map)
   router.with(http.Options { max_body: max_upload_bytes }, group => {
@@ -53,6 +55,31 @@ fn list(_: Anyone, request: Request, query: PageQuery) -> ListReply {
 }
 
 fn show(_: Anyone, id: Str) -> ReviewReply { review_reply(id, stored_review(id)) }
+
+data StepsQuery is http.Query { from: Int = 1 }
+
+data StepsReply { steps: List<sheet.Row>, next: Size?, refusal: json.RawJson? }
+StepsReply is Json { writes_null = true }
+
+fn show_steps(_: Anyone, request: Request, id: Str, query: StepsQuery) -> Response {
+  step_count = stored_review(id).step_count
+  if not (1 <= query.from <= step_count) {
+    fail error.bad_request("from must be one of the recipe's steps, 1 to {step_count}")
+  }
+
+  files = archive.read_files(id)
+
+  // A page can have tens of megabytes of names, so it's also encoded here.
+  body = request.compute(() => json.encode(steps_reply(files, query.from)))
+  http.json(200, body)
+}
+
+fn steps_reply(files: archive.Files, from: Size) -> StepsReply {
+  proved require from >= 1
+
+  page = sheet.page(files.recipe, files.valve_map, from)
+  StepsReply { steps: page.rows, next: page.next, refusal: refusal_for(page.verdict)?.body }
+}
 
 fn download_recipe(_: Anyone, edit out: http.Stream, request: Request, id: Str) {
   send_file(request, id, review => review.recipe, "recipe-{id}.json", edit out)
@@ -145,11 +172,21 @@ fn reply_to(verdict: Verdict) -> Response {
 
   claim if succeeds and verdict is :bad_recipe(_) | :bad_valve_map(_) { result.status == 400 }
 
+  if refusal_for(verdict) is some(refusal) { return http.json(refusal.status, refusal.body.text()) }
+
+  :accepted(accepted) = verdict else panic("any other verdict is refused")
+  saved = archive.save(accepted)
+  http.json_of(if saved.is_new { 201 } else { 200 }, review_reply(saved.id, saved.review))
+}
+
+// An upload is answered with this, and the sheet quotes its body.
+data Refusal { status: u16, body: json.RawJson }
+
+fn refusal_for(verdict: Verdict) -> Refusal? {
+  claim (result is none) == (verdict is :accepted(_))
+
   match verdict {
-    :accepted(accepted) => {
-      saved = archive.save(accepted)
-      http.json_of(if saved.is_new { 201 } else { 200 }, review_reply(saved.id, saved.review))
-    }
+    :accepted(_) => none
     :rejected(rejection) => refuse(422, unsafe_reply(rejection))
     :unknown_valves(valves) => {
       message = "The recipe names valves that aren't in the valve map."
@@ -178,10 +215,10 @@ fn file_in(form: multipart.Form, field: Literal) -> [u8] {
 }
 
 // A refusal's body begins with the same two fields as the server's other errors.
-fn refuse<T: Json>(status: u16, body: T) -> Response {
-  claim result.status == status and result.bytes() == json.encode(body).bytes
+fn refuse<T: Json>(status: u16, body: T) -> Refusal {
+  claim result.status == status and result.body.text() == json.encode(body)
 
-  http.json(status, json.encode(body))
+  Refusal { status, body: json.encode_raw(body) }
 }
 
 data MalformedReply is Json { error: Text, message: Text }
