@@ -8,7 +8,7 @@ import server/scenarios {
   power_loss, read_file_bytes, remove_file, set_disk_fault, start, wait, write_file,
 }
 import ./samples { plant, recipe_file }
-import ./small_plants { Pipe, Place, distance_to_exhaust, map_file, spread_fully }
+import ./small_plants { Pipe, Place, distance_to_exhaust, map_file, places_in_map, spread_fully }
 
 const example_map: Str = embed "../example/valve-map.json"
 const example_safe: Str = embed "../example/safe.json"
@@ -410,13 +410,15 @@ fn expect_leak(
     }
 }
 
-// Uploads the recipe, and expects the reply that README.md gives it. Returns whether it's stored.
+// Uploads the recipe, and expects the reply and the sheet that README.md gives it. Returns whether
+// it's stored.
 fn upload_and_check(pipes: [Pipe], steps: [DrawnStep]) -> Bool {
   written = steps.map(step => step.json(pipes.size))
   recipe = recipe_file(written.map(step => step[..]))
   reply = upload(recipe, map_file(pipes))
 
   var open = OpenPipes(), holding = held_at_first(), heats = false, is_condensed = false
+  var rows = List<Text>()
   for at, step in steps {
     states = step.states_from(open, pipes)
     open = states[states.size - 1]
@@ -461,9 +463,19 @@ fn upload_and_check(pipes: [Pipe], steps: [DrawnStep]) -> Bool {
         == "Step {at + 1} heats the still before condensation is recorded as complete."
       return false
     }
+
+    rows.push(
+      json.object()
+        .put("step", at + 1)
+        .put("open_valves", open.keys().sorted())
+        .put("holding_mixture", places_in_map.filter(place => holding.has(place)))
+        .put("still_heater", if heats { "on" } else { "off" })
+        .finish()
+    )
   }
 
   expect reply.status() == 201 and reply.int_at("step_count") == steps.size
+  expect sheet_of(reply.text_at("id")).json_at("steps") == "[{rows.join(",")}]"
   expect serves(reply.text_at("id"), recipe, map_file(pipes))
   true
 }
@@ -997,6 +1009,7 @@ test "whatever befalls a stored file, operators can get it once it's been sent a
   with_server(() => {
     first = upload(recipe, map)
     (id, path) = (first.text_at("id"), path_holding(hit))
+    (sheet, stored_size) = (sheet_of(id).body, read_file_bytes(path)?.size)
     befall(path, mishap, path_holding(spared))
     if restarts {
       kill()
@@ -1007,8 +1020,14 @@ test "whatever befalls a stored file, operators can get it once it's been sent a
     download = anonymous().get("/reviews/{id}/{if hits_map { "valve-map" } else { "recipe" }}")
     expect download.end is not :status(200) or download.body == hit
 
+    // A sheet is only made from the very files that were reviewed.
+    is_intact =
+      read_file_bytes(path) is some(held) and held.size == stored_size and held.starts_with(hit)
+    expect sheet_of(id).status() == if is_intact { 200 } else { 503 }
+
     again = upload(recipe, map)
     expect again.status() == 200 and again.body == first.body and serves(id, recipe, map)
+    expect sheet_of(id).body == sheet
 
     // The old copies are deleted, and the new ones last.
     wait(1m)
@@ -1057,11 +1076,13 @@ test "repeats and refused uploads change nothing that operators read, not even t
 const older_data = embed "../test/older-data/"
 const older_id = "4b00be4d4900146d2abb27b2073ba35c"
 
-fn with_older_data(scenario: fn()) {
-  paths = older_data.map(file => "data/{file.0}")
-  files = List.filled_by(paths.size, at => (paths[at][..], older_data[at].1))
+fn with_data(folder: [(Str, [u8])], scenario: fn()) {
+  paths = folder.map(file => "data/{file.0}")
+  files = List.filled_by(paths.size, at => (paths[at][..], folder[at].1))
   scenarios.run(main, files: files, scenario)
 }
+
+fn with_older_data(scenario: fn()) { with_data(older_data, scenario) }
 
 fn expect_only_older_review() {
   review = json.object()
@@ -1141,5 +1162,106 @@ test "the sheet has 50 steps at a time, from any of the recipe's steps and no ot
     for from in ["0", "121", "zz", "-1", "1.5", "", "99999999999999999999"] {
       expect sheet_of(id, "?from={from}").status() == 400
     }
+  })
+}
+
+// The data folder that a build without `trapped_mixture` left, once it had accepted the trapping
+// recipe with the example map. It too lacks only state.room.
+const trapping_data = embed "../test/trapping-data/"
+const trapping_id = "272d8a013abefd5c4419a153f733477d"
+
+fn expect_trapping_review() {
+  review = json.object()
+    .put("id", trapping_id)
+    .put("name", "Cooldown")
+    .put("step_count", 3)
+    .put("accepted_at", "2027-01-07T15:03:29.215Z")
+    .finish()
+  expect anonymous().get("/reviews").json_at("reviews") == "[{review}]"
+  expect serves(trapping_id, trapping_recipe(), example_map)
+
+  filled = `"holding_mixture":["tank","inlet","still","pump line"],"still_heater":"off"}`
+  ending = `],"next":null,"refusal":` + trapping_refusal + "}"
+  expect sheet_of(trapping_id).body
+    == `{"steps":[{"step":1,"open_valves":["V1","V5"],`
+      + filled
+      + `,{"step":2,"open_valves":["V5"],`
+      + filled
+      + ending
+  expect sheet_of(trapping_id, "?from=3").body == `{"steps":[` + ending
+  expect sheet_of(trapping_id, "?from=4").status() == 400
+}
+
+test "an older review that traps mixture stays, and its sheet stops short with today's refusal" {
+  with_data(trapping_data, () => {
+    expect_trapping_review()
+
+    again = upload(trapping_recipe(), example_map)
+    expect again.status() == 422 and again.body == trapping_refusal
+    wait(1h)
+    power_loss()
+    start([])
+
+    expect_trapping_review()
+  })
+}
+
+test "an older review's sheet stops before an unsafe changeover too" {
+  with_older_data(() => {
+    sheet = sheet_of(older_id)
+    expect sheet.int_at("steps.size") == 1 and sheet.json_at("next") == "null"
+    expect sheet.json_at("refusal") == upload(hasty_recipe(), example_map).body
+  })
+}
+
+test "a sheet gets 503 once either file is lost or changed, though another review's is as long" {
+  (hit, mishap) = (each(safe_recipe(1), Text(plant)), each(Mishap.lost, Mishap.flipped_at(30)))
+  other_map = plant.replace("V5", "V6")
+  with_server(() => {
+    id = upload(safe_recipe(1)).text_at("id")
+    other_id = upload(safe_recipe(2), other_map).text_at("id")
+    befall(path_holding(hit), mishap, path_holding(other_map))
+    expect sheet_of(id).status() == 503 and sheet_of(id).text_at("error") == "unavailable"
+    expect sheet_of(other_id).status() == 200
+  })
+}
+
+test "a sheet is still right if a lost file has an intact copy in another review" {
+  with_server(() => {
+    id = upload(safe_recipe()).text_at("id")
+    (sheet, path) = (sheet_of(id).body, path_holding(plant))
+    expect upload(recovering_recipe()).status() == 201
+    remove_file(path)
+    expect anonymous().get("/reviews/{id}/valve-map").status() == 503
+    expect sheet_of(id).body == sheet
+  })
+}
+
+test "operators can read a sheet while engineers send its files again" {
+  with_server(() => {
+    id = upload(recovering_recipe()).text_at("id")
+    sheet = sheet_of(id).body
+    simulate(only: [], () => {
+      _ = tasks.map_index(3, number => {
+        for _ in 0..4 {
+          if number == 0 {
+            expect upload(recovering_recipe()).status() == 200
+          } else {
+            expect sheet_of(id).body == sheet
+          }
+        }
+      })
+    })
+  })
+}
+
+test "whatever fails, a sheet that's served is the right one" {
+  with_server(() => {
+    id = upload(recovering_recipe()).text_at("id")
+    sheet = sheet_of(id).body
+
+    // A request that's stopped gets the library's own reply, whatever its handler does.
+    reply = simulate(except: [:task_panic], () => sheet_of(id))
+    if reply.end is :status(status) { expect status == 503 or reply.body == sheet }
   })
 }

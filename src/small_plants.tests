@@ -36,6 +36,8 @@ pub fn distance_to_exhaust(open_pipes: [Pipe], from: [Place] = always_full) -> I
   none
 }
 
+pub const places_in_map: List<Place> = [:left, :exhaust, :tank, :middle, :still, :right]
+
 // Returns a valve map in which the valve "V0" is on the first pipe, and so on.
 pub fn map_file(pipes: [Pipe]) -> Text {
   valves = List.filled_by(pipes.size, at => {
@@ -43,6 +45,6 @@ pub fn map_file(pipes: [Pipe]) -> Text {
   })
 
   roles = `"mixture_tank": "tank", "still": "still", "pump_exhaust": "exhaust"`
-  volumes = `"volumes": ["left", "exhaust", "tank", "middle", "still", "right"]`
+  volumes = `"volumes": ` + json.encode(places_in_map)
   "\{{roles}, {volumes}, \"valves\": [{valves.join(", ")}]}"
 }

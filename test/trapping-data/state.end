@@ -1,0 +1,2 @@
+
+3617180036 2349 6 2 1562
