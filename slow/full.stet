@@ -72,6 +72,9 @@ fn fill(api: web.Client, count: Size, pair_size: Size, refusal: u16) {
     again = upload(api, number, pair_size)
     check(again.status == 200, "a stored review is still found")
     id = again.json().at("id").text()
+    began_sheet = Clock.monotonic()
+    check(api.get("/reviews/{id}/steps").json().at("steps").items().count() == 1, "it has a sheet")
+    Console.print("its sheet took {Clock.monotonic() - began_sheet}")
     check(api.get("/reviews/{id}/recipe").text() == recipe_of(number, pair_size), "it's whole")
   }
 

@@ -23,7 +23,9 @@ pub fn add_routes(edit router: http.Router<()>) {
   router.read("GET /reviews/:id/steps", show_steps)
   router.stream("GET /reviews/:id/recipe", download_recipe)
   router.stream("GET /reviews/:id/valve-map", download_valve_map)
-  router.with(http.Options { max_body: max_upload_bytes }, group => {
+
+  // The longest review takes more than the usual 250 ms, after which it couldn't be saved.
+  router.with(http.Options { max_body: max_upload_bytes, cpu: 5s }, group => {
     group.write("POST /reviews", upload)
   })
 }

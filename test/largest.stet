@@ -50,8 +50,42 @@ fn long_recipe(last_step: Str) -> Text {
   recipe_of(steps)
 }
 
-fn upload(api: web.Client, recipe: Str, status: u16) -> json.Doc {
-  map = long_plant()
+// The whole line is open to the tank, and its last volume is filled and recovered in turn, so every
+// search covers it.
+fn recovering_recipe(last_steps: [Text]) -> Text {
+  fill = json.object().put("open", ["V1", "V997"]).put("note", "x".repeat(305)).finish()
+  recover: Text = `{"close": ["V997"], "recovered": ["998"]}`
+  var steps: List<Text> = List.filled_by(step_count - last_steps.size, at => {
+    if at % 2 == 0 { fill } else { recover }
+  })
+
+  steps[0] = opening(List.filled_by(997, at => "V{at + 1}"))
+  recipe_of(steps + last_steps)
+}
+
+// Returns a name that takes six bytes of JSON for nearly each of its 200.
+fn wide_name(number: Int) -> Text { "{Char(u8(1))}".repeat(197) + number.zero_pad(3) }
+
+// Nearly all of the upload is names that each step of the sheet repeats. Each valve joins the tank
+// to the still, and none of them has to be named again once it's open.
+fn wide_upload() -> (Text, Text) {
+  names = List.filled_by(815, at => wide_name(at))
+  valves = names.map(name => json.object().put("name", name).put("joins", ["0", "1"]).finish())
+  roles = `"mixture_tank": "0", "still": "1", "pump_exhaust": "2", "volumes": ["0", "1", "2"]`
+  (
+    recipe_of([opening(names)] + List.filled(49, "\{}")),
+    "\{{roles}, \"valves\": [{valves.join(",")}]}",
+  )
+}
+
+fn sheet(api: web.Client, id: Str, from: Int) -> json.Doc {
+  began = Clock.monotonic()
+  response = api.request("/reviews/{id}/steps?from={from}", web.Request { max_body: 100_000_000 })
+  Console.print("a sheet of {response.body.size} bytes took {Clock.monotonic() - began}")
+  response.json()
+}
+
+fn upload(api: web.Client, recipe: Str, status: u16, map: Text = long_plant()) -> json.Doc {
   form =
     multipart.encode([:file("recipe", "r.json", "", recipe), :file("valve_map", "m.json", "", map)])
   check(form.body.size > upload_bytes * 95 / 100, "the upload is near the limit")
@@ -84,7 +118,30 @@ fn main() {
   check(changeover.at("step").int() == step_count, "the last step is the unsafe one")
   check(changeover.at("valves").decode<List<Text>>().size == 998, "the chain is the whole line")
 
-  unknown = upload(api, recipe_of([opening(List.filled_by(205_000, at => "U{at}"))]), 422)
+  recovering = upload(api, recovering_recipe([`{"close": ["V1"]}`]), 201).at("id").text()
+  last = sheet(api, recovering, step_count - 49).at("steps").item(49)
+  check(last.at("step").int() == step_count, "the last page ends with the last step")
+  check(last.at("holding_mixture").decode<List<Text>>().size == 999, "the whole line is full")
+
+  line = json.encode(List.filled_by(997, at => "{at + 2}"))
+  bad = upload(api, recovering_recipe(["\{\"recovered\": {line}}"]), 422)
+  check(bad.at("error").text() == "bad_recovery", "the line is still open to the tank")
+  check(bad.at("volumes").json() == line, "every volume is listed")
+
+  trapped = upload(api, recovering_recipe([`{"close": ["V1"]}`, `{"open": ["V997", "V998"]}`]), 422)
+  check(trapped.at("error").text() == "trapped_mixture", "the line is vented once it's shut off")
+  check(trapped.at("step").int() == step_count, "the last step is the unsafe one")
+  check(trapped.at("filled_at").int() == 1, "the first step filled the line")
+
+  (wide_recipe, wide_map) = wide_upload()
+  wide = sheet(api, upload(api, wide_recipe, 201, wide_map).at("id").text(), 1).at("steps").item(49)
+  check(wide.at("open_valves").decode<List<Text>>().size == 815, "every open valve is listed")
+
+  names = List.filled_by(205_000, at => "U{at}")
+  missing = upload(api, recipe_of([json.object().put("recovered", names).finish()]), 422)
+  check(missing.at("volumes").decode<List<Text>>() == names, "every unknown volume is listed")
+
+  unknown = upload(api, recipe_of([opening(names)]), 422)
   check(unknown.at("valves").decode<List<Text>>().size == 205_000, "every unknown name is listed")
 
   // This takes the most memory to read.
