@@ -80,6 +80,7 @@ pub fn find_chain(map: ValveMap, open: BitSet, sources: BitSet, end: Size) -> Ch
       and chain.volumes[0] < map.volumes.size
       and sources.has(chain.volumes[0])
       and chain.volumes[chain.valves.size] == end
+      and is_joined(chain.volumes[0], end, map, open)
   }
 
   claim if result is none {
@@ -97,7 +98,10 @@ pub fn find_chain(map: ValveMap, open: BitSet, sources: BitSet, end: Size) -> Ch
   }
 
   nearest = try found.visits.find_where(visit => sources.has(visit.volume))
-  trace_back(found.visits, nearest, starts, map, open)
+  chain = trace_back(found.visits, nearest, starts, map, open)
+  prove chain.trail().leads(chain.volumes[0], end, map) and chain.trail().is_open(open)
+
+  chain
 }
 
 // Returns the volumes that gas can get to from any of `sources`, including those.

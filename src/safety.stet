@@ -1,4 +1,6 @@
 // Walks a recipe's steps, and finds the first one that's unsafe.
+part proofs/safety
+
 import bitset { BitSet }
 import ./documents { Name }
 import ./leaks { Chain, Trail }
@@ -78,6 +80,7 @@ pub fn Plant.do_last_step(edit self, map: ValveMap, done: [Step]) -> Danger? {
   // The valves that are open before the step or after it may all be open while it's being done.
   var open_at_once = copy @open
   open_at_once.add_all(open_before)
+  proof spreading_agrees(@holding, open_at_once, done, map)
 
   // The tank and the still always hold mixture, so any leak from them is found here too.
   if leaks.find_chain(map, open_at_once, @holding, map.pump_exhaust) is some(trapped) {
@@ -86,20 +89,55 @@ pub fn Plant.do_last_step(edit self, map: ValveMap, done: [Step]) -> Danger? {
     return :trapped(trapped, @filled_at[trapped.volumes[0]])
   }
 
-  recovered = step.recovered.map(name => map.volume_number(name))
-  if recovery.check(map, recovered, open_before, @open) is some(bad) { return :bad_recovery(bad) }
+  proof no_leak_is_missed(done, map)
 
-  var filled = leaks.spread(map, open_at_once, @holding)
-  filled.remove_all(@holding)
-  for volume in filled.list() { @filled_at[volume] = done.size }
-  @holding.add_all(filled)
+  recovered = step.recovered.map(name => map.volume_number(name))
+  proof recovery_agrees(recovered, open_before, @open, done, map)
+  if recovery.check(map, recovered, open_before, @open) is some(bad) {
+    prove bad.volumes.has(bad.volumes[0]) and is_badly_recovered(done, bad.volumes[0], map)
+
+    return :bad_recovery(bad)
+  }
+
+  reached = leaks.spread(map, open_at_once, @holding)
+  record_filling(edit @filled_at, @holding, reached, done.size)
+  @holding.add_all(reached)
   @holding.remove_all(BitSet.of(recovered))
+  prove every volume in 0..map.volumes.size {
+    @holding.has(volume) == holds_after(done, volume, map)
+  } by {
+    prove reached.has(volume) == is_reached_during(done, volume, map)
+    prove recovered.has(volume) == is_recovered(done, volume, map)
+    prove not is_badly_recovered(done, volume, map)
+  }
 
   if step.still_heater is some(switch) { @is_heater_on = switch is :on }
   if step.condensation_complete { @is_condensed = true }
   if @is_heater_on and not @is_condensed { return :early_heater }
 
   none
+}
+
+fn record_filling(edit filled_at: List<Size>, held: BitSet, reached: BitSet, step: Size) {
+  proved require every volume: Int {
+    if reached.has(volume) { 0 <= volume < filled_at.size }
+  }
+
+  claim filled_at.size == (old filled_at).size and every volume, number in filled_at {
+    number
+      == if reached.has(volume) and not held.has(volume) { step } else { (old filled_at)[volume] }
+  }
+
+  var filled = copy reached
+  filled.remove_all(held)
+  volumes = filled.list()
+  for at, volume in volumes {
+    invariant filled_at.size == (old filled_at).size and every other, number in filled_at {
+      number == if volumes[..at].has(other) { step } else { (old filled_at)[other] }
+    }
+
+    filled_at[volume] = step
+  }
 }
 
 // Whether this is the state once these steps are done.
@@ -287,7 +325,7 @@ pub spec fn is_heater_on_after(done: [Step]) -> Bool {
   }
 }
 
-// Three harms that a safe recipe rules out. Each is worded without the term above that it checks.
+// Harms that a safe recipe rules out. Each is worded without the term above that it checks.
 
 // Whichever of a step's valves have moved so far, no mixture is let out.
 pub proof fn no_order_leaks(map: ValveMap, steps: [Step], at: Size, moved: Step, chain: Chain) {
@@ -297,6 +335,76 @@ pub proof fn no_order_leaks(map: ValveMap, steps: [Step], at: Size, moved: Step,
   claim not leaks_after(steps[..at] + [moved], chain, map)
 
   prove not may_leak_during(steps[..at + 1], chain, map)
+}
+
+// However many steps it takes, and however their valves move, no mixture gets to the exhaust.
+pub proof fn mixture_is_never_lost(map: ValveMap, steps: [Step], at: Size, crossings: Size) {
+  require is_safe_through(steps.size, steps, map), at < steps.size
+  claim not can_get_to(map.pump_exhaust, steps[..at + 1], crossings, map)
+
+  prove is_last_step_safe(steps[..at + 1], map)
+
+  if can_get_to(map.pump_exhaust, steps[..at + 1], crossings, map) {
+    gas_is_followed(map.pump_exhaust, steps[..at + 1], crossings, map)
+  }
+}
+
+// Whether some of the mixture can be in this volume during the last step, having crossed no more
+// than this many valves. It crosses them one at a time, whenever one is open, and otherwise waits
+// where it is, unless that volume is recovered.
+pub spec fn can_get_to(volume: Size, done: [Step], crossings: Int, map: ValveMap) -> Bool {
+  decreases (done.size, max(crossings, 0))
+
+  last = done.last() else return false
+  earlier = done[..done.size - 1]
+  volume == map.mixture_tank
+    or volume == map.still
+    or (can_get_to(volume, earlier, crossings, map) and not is_recovered(earlier, volume, map))
+    or (crossings > 0 and any from in 0..map.volumes.size {
+      can_get_to(from, done, crossings - 1, map) and can_cross(from, volume, earlier, last, map)
+    })
+}
+
+// Whether a valve between the two volumes is open once some of this step's valves have moved.
+pub spec fn can_cross(from: Size, to: Size, earlier: [Step], step: Step, map: ValveMap) -> Bool {
+  any valve in map.valves {
+    valve.joins(from, to) and any moved: Step {
+      (every name in moved.open { step.open.has(name) })
+        and (every name in moved.close { step.close.has(name) })
+        and is_open_after(earlier + [moved], valve.name)
+    }
+  }
+}
+
+// A volume that held mixture is only taken to be empty once a step has recovered it, by the rules.
+pub proof fn only_recovery_empties(map: ValveMap, steps: [Step], at: Size, volume: Size) {
+  require is_safe_through(steps.size, steps, map), at < steps.size, volume < map.volumes.size
+  require holds_after(steps[..at], volume, map), not holds_after(steps[..at + 1], volume, map)
+  claim steps[at].recovered.has(map.volumes[volume]) and can_recover(steps[..at + 1], volume, map)
+
+  prove is_last_step_safe(steps[..at + 1], map)
+
+  stays_put(steps[..at + 1], volume, map)
+}
+
+// No volume is taken to be empty while a valve is open between it and one that holds mixture.
+pub proof fn empty_volumes_are_shut_off(
+  map: ValveMap,
+  done: [Step],
+  valve: Size,
+  from: Size,
+  to: Size,
+) {
+  require not done.is_empty(), is_last_step_safe(done, map), valve < map.valves.size
+  require map.valves[valve].joins(from, to), is_open_after(done, map.valves[valve].name)
+  require holds_after(done, from, map)
+  claim holds_after(done, to, map)
+
+  if from == map.mixture_tank or from == map.still { stays_put(done, from, map) }
+  crosses(done, valve, from, to, map)
+  prove Trail { volumes: [from, to], valves: [valve] }.leads(from, to, map)
+  prove is_joined_after(done, from, to, map)
+  prove not is_badly_recovered(done, to, map)
 }
 
 // Nobody is told to switch the heater on before condensation is recorded.
@@ -325,4 +433,58 @@ pub proof fn changeover_can_happen(map: ValveMap, steps: [Step], moved: Step) {
       leaks_after(steps[..step - 1] + [moved], chain, map)
     }
   }
+}
+
+// No step is blamed for mixture that can't get out. The chain starts at a volume that holds some,
+// and is open once the step's valves have opened, if none has closed yet.
+pub proof fn trapped_mixture_can_escape(map: ValveMap, steps: [Step], moved: Step) {
+  require names_known_valves(steps, map), names_known_volumes(steps, map)
+  claim if first_hazard(map, steps) is some(Hazard { step, danger: :trapped(chain, _) }) {
+    if moved.open == steps[step - 1].open and moved.close.is_empty() {
+      holds_after(steps[..step - 1], chain.volumes[0], map)
+        and chain.trail().leads(chain.volumes[0], map.pump_exhaust, map)
+        and every valve in chain.valves {
+          is_open_after(steps[..step - 1] + [moved], map.valves[valve].name)
+        }
+    }
+  }
+}
+
+// And the same order of moves really brings mixture to each volume that's taken to hold it, from
+// one that held it a step before.
+pub proof fn holding_can_happen(
+  map: ValveMap,
+  earlier: [Step],
+  step: Step,
+  moved: Step,
+  volume: Size,
+) {
+  require moved.open == step.open, moved.close.is_empty()
+  require volume != map.mixture_tank,
+    volume != map.still,
+    holds_after(earlier + [step], volume, map)
+  claim any source in 0..map.volumes.size {
+    holds_after(earlier, source, map) and is_joined_after(earlier + [moved], source, volume, map)
+  }
+
+  prove (earlier + [step])[..earlier.size] == earlier
+    and (earlier + [moved])[..earlier.size] == earlier
+  prove every name: Name {
+    may_be_open_during(earlier + [step], name) == is_open_after(earlier + [moved], name)
+  }
+}
+
+// A volume was empty just before the step that's said to have filled it, and hasn't been since.
+pub proof fn filling_is_the_latest(map: ValveMap, done: [Step], volume: Size) {
+  require volume != map.mixture_tank, volume != map.still, holds_after(done, volume, map)
+
+  spec step = last_filled_at(done, volume, map)
+  claim 1 <= step <= done.size
+    and not holds_after(done[..step - 1], volume, map)
+    and every later in step..=done.size { holds_after(done[..later], volume, map) }
+
+  decreases done.size
+
+  spec earlier = done[..done.size - 1]
+  if holds_after(earlier, volume, map) { filling_is_the_latest(map, earlier, volume) }
 }

@@ -1,0 +1,153 @@
+// Ties the bit sets that the walk searches to the rules, which are in the recipe's own names.
+part of safety
+
+proof fn spreading_agrees(holding: BitSet, open: BitSet, done: [Step], map: ValveMap) {
+  require not done.is_empty(), leaks.are_volumes(holding, map)
+  require every volume in 0..map.volumes.size {
+    holding.has(volume) == holds_after(done[..done.size - 1], volume, map)
+  }
+
+  require every number, valve in map.valves {
+    open.has(number) == may_be_open_during(done, valve.name)
+  }
+
+  claim every volume: Size {
+    leaks.is_joined_to_any(holding, volume, map, open) == is_reached_during(done, volume, map)
+  }
+
+  // A volume that holds mixture keeps it.
+  claim every volume: Size {
+    if holding.has(volume) { is_reached_during(done, volume, map) }
+  }
+
+  prove every from: Size {
+    every to: Size {
+      leaks.is_joined(from, to, map, open) == may_be_joined_during(done, from, to, map)
+    }
+  }
+
+  prove every volume: Size {
+    if holding.has(volume) { is_reached_during(done, volume, map) }
+  } by {
+    stays_put(done, volume, map)
+  }
+}
+
+proof fn stays_put(done: [Step], volume: Size, map: ValveMap) {
+  require not done.is_empty(), volume < map.volumes.size
+  require holds_after(done[..done.size - 1], volume, map)
+  claim is_reached_during(done, volume, map)
+
+  prove Trail { volumes: [volume], valves: [] }.leads(volume, volume, map)
+  prove may_be_joined_during(done, volume, volume, map)
+}
+
+proof fn paths_agree(open: BitSet, done: [Step], map: ValveMap) {
+  require every number, valve in map.valves { open.has(number) == is_open_after(done, valve.name) }
+  claim every from: Size {
+    every to: Size {
+      leaks.is_joined(from, to, map, open) == is_joined_after(done, from, to, map)
+    }
+  }
+}
+
+proof fn recovery_agrees(
+  listed: [Size],
+  before: BitSet,
+  after: BitSet,
+  done: [Step],
+  map: ValveMap,
+) {
+  require not done.is_empty()
+  require every volume: Size { listed.has(volume) == is_recovered(done, volume, map) }
+  require every number, valve in map.valves {
+    before.has(number) == is_open_after(done[..done.size - 1], valve.name)
+      and after.has(number) == is_open_after(done, valve.name)
+  }
+
+  claim every volume: Size {
+    (listed.has(volume) and not recovery.is_recoverable(volume, listed, map, before, after))
+      == is_badly_recovered(done, volume, map)
+  }
+
+  paths_agree(before, done[..done.size - 1], map)
+  paths_agree(after, done, map)
+}
+
+// The tank and the still hold mixture, so a leak from either would take it to the exhaust.
+proof fn no_leak_is_missed(done: [Step], map: ValveMap) {
+  require not done.is_empty(), not is_reached_during(done, map.pump_exhaust, map)
+  claim is_tight(done, map)
+
+  prove every chain: Chain { not may_leak_during(done, chain, map) } by {
+    if may_leak_during(done, chain, map) {
+      prove chain.trail().leads(chain.volumes[0], map.pump_exhaust, map)
+      prove may_be_joined_during(done, chain.volumes[0], map.pump_exhaust, map)
+      prove holds_after(done[..done.size - 1], chain.volumes[0], map)
+    }
+  }
+
+  prove every chain: Chain {
+    if leaks_after(done, chain, map) { may_leak_during(done, chain, map) }
+  }
+}
+
+proof fn crosses(done: [Step], valve: Size, from: Size, to: Size, map: ValveMap) {
+  require is_reached_during(done, from, map), valve < map.valves.size
+  require map.valves[valve].joins(from, to), may_be_open_during(done, map.valves[valve].name)
+  claim is_reached_during(done, to, map)
+
+  prove every source: Size {
+    every trail: Trail {
+      if trail.leads(source, from, map)
+          and every passed in trail.valves { may_be_open_during(done, map.valves[passed].name) } {
+        may_be_joined_during(done, source, to, map)
+      }
+    }
+  } by {
+    prove trail.then(valve, to).leads(source, to, map)
+  }
+}
+
+// Wherever gas can get to, a valve at a time, the rules say that it has.
+proof fn gas_is_followed(volume: Size, done: [Step], crossings: Size, map: ValveMap) {
+  require volume < map.volumes.size, can_get_to(volume, done, crossings, map)
+  claim is_reached_during(done, volume, map)
+  decreases (done.size, crossings)
+
+  spec earlier = done[..done.size - 1]
+  spec last = done[done.size - 1]
+  if can_get_to(volume, earlier, crossings, map) {
+    gas_is_followed(volume, earlier, crossings, map)
+  }
+
+  if holds_after(earlier, volume, map) { stays_put(done, volume, map) }
+  prove every from in 0..map.volumes.size {
+    if crossings > 0
+        and can_get_to(from, done, crossings - 1, map)
+        and can_cross(from, volume, earlier, last, map) {
+      is_reached_during(done, volume, map)
+    }
+  } by {
+    gas_is_followed(from, done, crossings - 1, map)
+    crosses_in_any_order(done, from, volume, map)
+  }
+}
+
+proof fn crosses_in_any_order(done: [Step], from: Size, to: Size, map: ValveMap) {
+  require is_reached_during(done, from, map)
+  require can_cross(from, to, done[..done.size - 1], done[done.size - 1], map)
+  claim is_reached_during(done, to, map)
+
+  prove any valve in map.valves {
+    valve.joins(from, to) and may_be_open_during(done, valve.name)
+  }
+
+  prove every number, valve in map.valves {
+    if valve.joins(from, to) and may_be_open_during(done, valve.name) {
+      is_reached_during(done, to, map)
+    }
+  } by {
+    crosses(done, number, from, to, map)
+  }
+}
