@@ -77,6 +77,12 @@ pub data Files { recipe: List<u8>, valve_map: List<u8> }
 
 // Fails with 503 unless the disk has an intact copy of both files.
 pub fn read_files(id: Str) -> Files {
+  claim if succeeds {
+    last find(id) returned some(review)
+      and codec.hex(sha256.sha256(result.recipe)) == review.recipe.sha256
+      and codec.hex(sha256.sha256(result.valve_map)) == review.valve_map.sha256
+  }
+
   folder: Path = "{database.upload_folder().path}/blobs"
   loop {
     review = error.found(find(id))

@@ -78,6 +78,11 @@ fn show_steps(_: Anyone, request: Request, id: Str, query: StepsQuery) -> Respon
 
 fn steps_reply(files: archive.Files, from: Size) -> StepsReply {
   proved require from >= 1
+  claim result.steps == sheet.page(files.recipe, files.valve_map, from).rows
+    and result.next == sheet.page(files.recipe, files.valve_map, from).next
+
+  // Every page quotes the refusal that an upload of these files would get.
+  claim identical(result.refusal, refusal_for(review.judge(files.recipe, files.valve_map))?.body)
 
   page = sheet.page(files.recipe, files.valve_map, from)
   StepsReply { steps: page.rows, next: page.next, refusal: refusal_for(page.verdict)?.body }
@@ -147,6 +152,10 @@ fn reply_to(verdict: Verdict) -> Response {
     any archive.save returned saved {
       result.status == if saved.is_new { 201 } else { 200 }
     }
+  }
+
+  claim if succeeds and refusal_for(verdict) is some(refusal) {
+    result.bytes() == refusal.body.text().bytes
   }
 
   claim if succeeds and verdict is :rejected(rejection) {
