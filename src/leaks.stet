@@ -167,7 +167,6 @@ fn search(map: ValveMap, open: BitSet, starts: BitSet) -> Search {
 
     volume = visits[next].volume
     for done, number in map.valves_at[volume] {
-      invariant next < visits.size and visits[next].volume == volume
       invariant leads_back(visits, starts, map, open)
       invariant seen.has_all(starts) and are_visited(seen, visits)
       invariant every at in 0..next { is_explored(visits[at].volume, seen, map, open) }

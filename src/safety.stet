@@ -45,6 +45,7 @@ pub fn first_hazard(map: ValveMap, steps: [Step]) -> Hazard? {
 
   var plant = Plant.new(map)
   for at in 0..steps.size {
+    // The steps so far are safe, and the plant is as they leave it.
     invariant is_safe_through(at, steps, map) and plant.is_left_by(steps[..at], map)
 
     if plant.do_last_step(map, steps[..at + 1]) is some(danger) {
@@ -342,8 +343,6 @@ pub proof fn mixture_is_never_lost(map: ValveMap, steps: [Step], at: Size, cross
   require is_safe_through(steps.size, steps, map), at < steps.size
   claim not can_get_to(map.pump_exhaust, steps[..at + 1], crossings, map)
 
-  prove is_last_step_safe(steps[..at + 1], map)
-
   if can_get_to(map.pump_exhaust, steps[..at + 1], crossings, map) {
     gas_is_followed(map.pump_exhaust, steps[..at + 1], crossings, map)
   }
@@ -382,8 +381,6 @@ pub proof fn only_recovery_empties(map: ValveMap, steps: [Step], at: Size, volum
   require holds_after(steps[..at], volume, map), not holds_after(steps[..at + 1], volume, map)
   claim steps[at].recovered.has(map.volumes[volume]) and can_recover(steps[..at + 1], volume, map)
 
-  prove is_last_step_safe(steps[..at + 1], map)
-
   stays_put(steps[..at + 1], volume, map)
 }
 
@@ -403,8 +400,6 @@ pub proof fn empty_volumes_are_shut_off(
   if from == map.mixture_tank or from == map.still { stays_put(done, from, map) }
   crosses(done, valve, from, to, map)
   prove Trail { volumes: [from, to], valves: [valve] }.leads(from, to, map)
-  prove is_joined_after(done, from, to, map)
-  prove not is_badly_recovered(done, to, map)
 }
 
 // Nobody is told to switch the heater on before condensation is recorded.
@@ -465,12 +460,6 @@ pub proof fn holding_can_happen(
     holds_after(earlier + [step], volume, map)
   claim any source in 0..map.volumes.size {
     holds_after(earlier, source, map) and is_joined_after(earlier + [moved], source, volume, map)
-  }
-
-  prove (earlier + [step])[..earlier.size] == earlier
-    and (earlier + [moved])[..earlier.size] == earlier
-  prove every name: Name {
-    may_be_open_during(earlier + [step], name) == is_open_after(earlier + [moved], name)
   }
 }
 

@@ -72,9 +72,6 @@ fn rows_of(map: ValveMap, steps: [Step], from: Size) -> List<Row> {
   var plant = Plant.new(map), rows = List<Row>()
   for at in 0..steps.size {
     invariant plant.is_left_by(steps[..at], map) and rows.size == max(0, at - from + 1)
-    invariant every index, row in rows {
-      row.step == from + index and row.shows(steps[..from + index], map)
-    }
 
     done = steps[..at + 1]
     if plant.do_last_step(map, done) is not none { panic("the review has passed this step") }

@@ -39,7 +39,6 @@ proof fn stays_put(done: [Step], volume: Size, map: ValveMap) {
   claim is_reached_during(done, volume, map)
 
   prove Trail { volumes: [volume], valves: [] }.leads(volume, volume, map)
-  prove may_be_joined_during(done, volume, volume, map)
 }
 
 proof fn paths_agree(open: BitSet, done: [Step], map: ValveMap) {
@@ -70,6 +69,7 @@ proof fn recovery_agrees(
       == is_badly_recovered(done, volume, map)
   }
 
+  // The two sides differ only in how they say that a valve is open, before the step and after it.
   paths_agree(before, done[..done.size - 1], map)
   paths_agree(after, done, map)
 }
@@ -82,13 +82,7 @@ proof fn no_leak_is_missed(done: [Step], map: ValveMap) {
   prove every chain: Chain { not may_leak_during(done, chain, map) } by {
     if may_leak_during(done, chain, map) {
       prove chain.trail().leads(chain.volumes[0], map.pump_exhaust, map)
-      prove may_be_joined_during(done, chain.volumes[0], map.pump_exhaust, map)
-      prove holds_after(done[..done.size - 1], chain.volumes[0], map)
     }
-  }
-
-  prove every chain: Chain {
-    if leaks_after(done, chain, map) { may_leak_during(done, chain, map) }
   }
 }
 
@@ -138,10 +132,6 @@ proof fn crosses_in_any_order(done: [Step], from: Size, to: Size, map: ValveMap)
   require is_reached_during(done, from, map)
   require can_cross(from, to, done[..done.size - 1], done[done.size - 1], map)
   claim is_reached_during(done, to, map)
-
-  prove any valve in map.valves {
-    valve.joins(from, to) and may_be_open_during(done, valve.name)
-  }
 
   prove every number, valve in map.valves {
     if valve.joins(from, to) and may_be_open_during(done, valve.name) {
