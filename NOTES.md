@@ -1,7 +1,7 @@
 # Notes
 
 ## Open questions for the owner
-None.
+- **May a sheet be served from another review's copy of a lost file?** The ticket gives 503 to a review with a lost or damaged file. It gets that only if the disk has no intact copy of those bytes. So if two reviews share a valve map and the first one's copy is lost, its download gets 503, but its sheet gets 200 and is right. The same goes for damage that only touches the checksums after a file's bytes. That's because `server/attachments` can't read a file back or name it, and `server/blobs`, which can, is left out of this kit. With that module, `archive.read_files` would read just the review's own copies, and needn't list the folder.
 
 ## Rules that must always hold
 1. No step of an accepted recipe leaves an open path from the mixture tank or the still to the pump exhaust. In a recipe that the service accepts today, no order of moving its steps' valves lets mixture reach the exhaust, however many steps it takes. Only a valid recovery empties a volume.

@@ -1,14 +1,15 @@
 # Cooldown Recipe Review
 
-An HTTP service that reviews a dilution refrigerator's cooldown recipe against the plant's valve map. It rejects a recipe that can open the mixture to the pump exhaust or that heats the still too early, and keeps the others, with their maps, for the operators.
+An HTTP service that reviews a dilution refrigerator's cooldown recipe against the plant's valve map. It follows the mixture from step to step, and rejects a recipe that can let it reach the pump exhaust or that heats the still too early. It keeps the others, with their maps, and gives the operators a sheet of where the mixture is after each step.
 
 ## Limits
 
 - There's no sign-in, so run it only where everyone who can reach it may upload and read.
-- A cooldown starts with every valve closed and the heater off, and operators must see to that before step 1.
+- A cooldown starts with every valve closed, the heater off and mixture only in the tank and the still, and operators must see to that before step 1.
 - A recipe is judged against the map that comes with it, so operators must check that the map is true of their plant.
-- Mixture that's trapped between closed valves isn't followed, so a recipe may fill a line, shut it off and later vent it.
+- The review takes the engineer's word that a recovery's pumping is finished. It checks only that the valves allow it, so operators must see that those volumes are empty before they shut them off.
 - A repeat of an accepted upload gets 200 on a full disk, without being stored afresh, so it doesn't mend a file that the disk has lost.
+- A sheet finds its two files by searching the stored ones for their hashes. That takes up to about half a second in a full store, and an intact copy in another review stands in for one that's lost.
 
 ## Running it
 
@@ -36,11 +37,16 @@ Both are JSON, and an unknown or repeated field is refused. Names have 1 to 200 
 | Field | Meaning |
 |-|-|
 | `open`, `close` | Lists of valves, with none in both. They may move in any order, or together |
+| `recovered` | A list of volumes that have been pumped back into the tank |
 | `still_heater` | `"on"` or `"off"` |
 | `condensation_complete` | `true` in at most one step. The heater may be on from that step onward, and never if there's none |
 | `note` | Text for the operators, which isn't reviewed |
 
 While a step is being done, every valve that was open before it and every valve that it opens may be open at once. If those make a path from the tank or the still to the exhaust, the step is unsafe, whichever list is written first. So close first, in a step of its own. A step may both open and close valves where no order can leak.
+
+The tank and the still always hold mixture, and other volumes start empty. In each step, mixture spreads from every volume that holds it, through all the valves that may be open at once. A volume then holds it until it's recovered, so a line that's been filled and shut off can't just be pumped out.
+
+A step's `recovered` volumes are empty once it's done, after its spreading, and may be filled again. Each must have an open path to the tank when the step begins. Once the step is done, it must have none to the tank, the still, or a volume that the step doesn't list. The tank and the still can't be recovered. [This example](example/recovering.json) recovers a line and then pumps it out.
 
 An upload may have 2 MB, 10,000 steps, 1,000 volumes and 1,000 valves.
 
@@ -51,6 +57,7 @@ An upload may have 2 MB, 10,000 steps, 1,000 volumes and 1,000 valves.
 | `POST /reviews` | Takes a multipart form with the files `recipe` and `valve_map`. If they're accepted, it's 201 with the review's `id`, `name`, `step_count` and `accepted_at`. A *repeat*, which is the same two files accepted again, gets 200 and the same review. Its files are stored afresh if the disk has room, and the review and its files read as before |
 | `GET /reviews` | The accepted `reviews`, newest first, `?limit=` (50, at most 200) at a time. Pass `next` as `?from=` for the next page |
 | `GET /reviews/:id` | One review |
+| `GET /reviews/:id/steps` | The operators' sheet, below |
 | `GET /reviews/:id/recipe`, `GET /reviews/:id/valve-map` | The file, as it was uploaded. If the disk has lost or damaged it, the download gets 503 or is cut off. Upload the same two files again to mend it, if they're still accepted |
 
 A refusal has an `error` and a `message`. A request that isn't a form gets 415, one that's too large 413, and a malformed form, such as one with two recipes, 400 `bad_request`. A server that's too busy answers 503 `unavailable`, so try again. Otherwise an upload gets the first of these that applies:
@@ -59,47 +66,73 @@ A refusal has an `error` and a `message`. A request that isn't a form gets 415, 
 |-|-|-|
 | 400 | `missing_file`, `bad_recipe` or `bad_valve_map` | |
 | 422 | `unknown_valves` | Their names, in `valves` |
-| 422 | `mixture_to_exhaust`, `unsafe_changeover` or `early_heater` | The first unsafe `step`, with `valves` and `volumes` |
+| 422 | `unknown_volumes` | The names in `recovered` that aren't in the map, in `volumes`, once each and in the recipe's order |
+| 422 | `mixture_to_exhaust`, `unsafe_changeover`, `trapped_mixture`, `bad_recovery` or `early_heater` | The first faulty `step`, with `valves` and `volumes` |
 
-The earliest unsafe step is reported, whatever its danger, and within that step the first of these:
-- `mixture_to_exhaust`: a path is open once the step is done. `valves` is a shortest chain from the mixture to the exhaust that's open then, and `volumes` is what it passes through.
-- `unsafe_changeover`: a path can be open while the step's valves move. The chain is a shortest one among the valves that may be open at once.
+The earliest faulty step is reported, whatever its danger, and within that step the first of these:
+- `mixture_to_exhaust`: a path from the tank or the still to the exhaust is open once the step is done. `valves` is a shortest chain that's open then, and `volumes` is what it passes through.
+- `unsafe_changeover`: such a path can be open while the step's valves move. The chain is a shortest one among the valves that may be open at once.
+- `trapped_mixture`: the step can spread mixture to the exhaust from some other volume. The chain is a shortest one among the valves that may be open at once, from a volume that held mixture when the step began. `filled_at` is the step in which that volume last went from empty to holding.
+- `bad_recovery`: `volumes` has those that the step can't recover, once each and in the recipe's order, and the `message` says what's wrong with the first. `valves` is empty.
 - `early_heater`: the heater is on before condensation is recorded. `valves` and `volumes` are empty.
+
+## The operators' sheet
+
+`GET /reviews/:id/steps` gives `steps`, `next` and `refusal`. Each of `steps` is the state once that step is done, with names in the map's order, and has a `note` only if the step does:
+
+    {"step":2,"note":"Recover.","open_valves":["V5"],"holding_mixture":["tank","still"],"still_heater":"off"}
+
+It gives 50 steps at a time, starting at step `?from=` (1). `next` is the following page's first step, or null. A `from` that isn't one of the recipe's step numbers gets 400, and an unknown id 404. If a file is lost or damaged, and the disk has no intact copy of it, the sheet gets 503.
+
+On every page, `refusal` is the body that uploading the review's files would be refused with today, or null if they pass. The sheet stops before the refused step, so later pages have no steps.
 
 ## Older reviews
 
-Earlier versions of the service judged only the state after each step. The reviews that they stored stay listed, with their files, even if they'd now get `unsafe_changeover`. So **whoever follows an older review must still close a step's valves before opening any.** Only its `accepted_at` shows that a review is an older one. Sending such a review's files again gets the 422 and leaves the review as it is, so it doesn't mend a file that the disk has lost.
+Earlier versions of the service didn't follow trapped mixture, and the first ones judged only the state after each step. The reviews that they stored stay listed, with their files, even if they'd now be refused. The list doesn't mark them, so **before following a review, check that its sheet's `refusal` is null.** Sending such a review's files again gets the 422 and leaves the review as it is, so it doesn't mend a file that the disk has lost.
 
 ## What's proved, and what's tested
 
 **Proved** of the review, for any two files. The proofs start from what the library's JSON reader makes of them.
 - A review ends with a verdict, and doesn't panic, given enough time and memory.
 - A file is refused as malformed just when the JSON reader refuses it, or it breaks a rule on this page or in NOTES.md. Otherwise what's reviewed has the very steps, valves and volumes that were read.
-- A well-formed recipe is accepted with a well-formed map if, and only if, all three of these hold:
+- A well-formed recipe is accepted with a well-formed map if, and only if, all of these hold:
   - No step leaves an open path from the tank or the still to the exhaust, or can open one while its valves move, in any order.
+  - No step can spread mixture to the exhaust from any other volume that holds it.
+  - Every recovery keeps the rules above.
   - The heater is off at every step before the one that records condensation.
-  - It names only valves that are in the map. If it doesn't, the refusal lists all of the unknown ones, and no others.
+  - It names only valves and volumes that are in the map. If it doesn't, the refusal lists all of the unknown valves, or else all of the unknown volumes, and no others.
+- In an accepted recipe, mixture that crosses one open valve at a time never gets to the exhaust, however many steps it takes and in whatever order their valves move. Only a valid recovery empties a volume, and once a step is done, no open valve joins an empty volume to one that holds mixture.
 - A step changes only the valves that it mentions, and leaves those as it says.
-- A recipe that's rejected as unsafe really is unsafe at the step given, and at no earlier one. Of that step's dangers, it gets the first in the order above. A chain leads from the tank or the still to the exhaust. For `mixture_to_exhaust` it's open once the step is done, and for `unsafe_changeover` it's open if the step's valves open before any close.
+- A recipe that's rejected as unsafe really is unsafe at the step given, and at no earlier one. Of that step's dangers, it gets the first in the order above.
+  - For `mixture_to_exhaust` and `unsafe_changeover`, the chain leads from the tank or the still to the exhaust. For the first it's open once the step is done, and for the second it's open if the step's valves open before any close.
+  - For `trapped_mixture`, the chain leads to the exhaust from a volume that holds mixture, and is open if the step's valves open before any close. The same order in the earlier steps brings mixture to that volume. It was empty just before step `filled_at`, and hasn't been since.
+  - For `bad_recovery`, the volumes are all of those that break the rules, and no others.
+
+**Proved** of a page of the sheet, for any two files and any first step:
+- It has the next 50 of the steps that the review passes, or as many as are left, and the right `next`. None of them is unsafe.
+- Each has its own note, and just the open valves, the volumes holding mixture and the heater's state that the rules above are judged on.
+- Its `refusal` is the one that an upload of those files gets.
 
 **Proved** of an upload and the store, taking the store's library at its word:
-- The upload's handler answers with the verdict on the whole of the form's `recipe` and `valve_map`, unless the form doesn't have one of each, the server is too busy, or storing fails. A refusal has the right status, and a 422 has the right `error`, `step`, `valves` and `volumes`, by name and in order.
+- The upload's handler answers with the verdict on the whole of the form's `recipe` and `valve_map`, unless the form doesn't have one of each, the server is too busy, or storing fails. A refusal has the right status, and a 422 has the right `error`, `step`, `valves`, `volumes` and `filled_at`, by name and in the verdict's order.
 - A 200 or a 201 comes only after `archive.save` has saved a change, or looked up that pair's id and found a review. The lookup itself is only tested.
 - Only a pair that's safe together can be given to `archive.save`, and the handler gives it the form's two files, each in its own place. The row that it adds has that pair's id, and the recipe's name and step count.
 - No route removes a stored review, or changes its name, step count or time.
 
 **Checked by the compiler:** apart from the store's own opening and upkeep, only `archive.save` can change the store, or write or remove a file.
 
-**Checked at run time,** on every write, and not proved: a review's id was made from the two files that it holds, in order, and a stored file is only replaced by a copy with the same hash. So a review that mixes two uploads' files, or swaps its own, isn't saved. This rests on 128 bits of SHA-256.
+**Checked at run time,** on every write, and not proved: a review's id was made from the two files that it holds, in order, and a stored file is only replaced by a copy with the same hash. So a review that mixes two uploads' files, or swaps its own, isn't saved. This rests on 128 bits of SHA-256. Each time a sheet is asked for, the files that are read for it are checked against the review's hashes.
 
 **Only tested:**
 - Reading the form, and what the JSON reader refuses: bad syntax, unknown or repeated fields, and names that are empty or too long.
 - That a rejection's chain is a shortest one.
+- That unknown and badly recovered volumes are listed once each, in the recipe's order, and that a sheet's names are in the map's order.
+- The sheet's route: reading `from`, finding the files, writing the JSON, and its 400, 404 and 503.
 - Every `message`, the `error` of a 400, and whether an accepted upload gets 200 or 201, and with what body.
 - How ids are made, listing, and that downloads give the reviewed files, through crashes, disk faults and simultaneous uploads.
 - That a file which the disk has lost or damaged is never served as whole, and that sending it again mends it.
-- That an older review is still listed and served, before and after its files get a 422. The tests start on test/older-data, which an earlier version wrote.
-- The limits on an upload's size and on the rate of uploads, and that the largest uploads are answered.
+- That an older review is still listed and served, before and after its files get a 422. The tests start on test/older-data and test/trapping-data, which earlier versions wrote.
+- The limits on an upload's size and on the rate of uploads, and that the largest uploads and sheets are answered.
 - The refusals when the disk or the quota is full. The gate fills a small quota, and slow/full.stet fills the real one, which needs over 1 GiB of free disk:
 
       stet build
