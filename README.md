@@ -9,7 +9,7 @@ An HTTP service that reviews a dilution refrigerator's cooldown recipe against t
 - A recipe is judged against the map that comes with it, so operators must check that the map is true of their plant.
 - The review takes the engineer's word that a recovery's pumping is finished. It checks only that the valves allow it, so operators must see that those volumes are empty before they shut them off.
 - A repeat of an accepted upload gets 200 on a full disk, without being stored afresh, so it doesn't mend a file that the disk has lost.
-- A sheet finds its two files by searching the stored ones for their hashes. That takes up to about half a second in a full store, and an intact copy in another review stands in for one that's lost.
+- A sheet finds its two files by searching the stored ones for their hashes. That takes up to about a second in a full store, and an intact copy in another review stands in for one that's lost.
 
 ## Running it
 
@@ -105,7 +105,7 @@ Earlier versions of the service didn't follow trapped mixture, and the first one
 - A step changes only the valves that it mentions, and leaves those as it says.
 - A recipe that's rejected as unsafe really is unsafe at the step given, and at no earlier one. Of that step's dangers, it gets the first in the order above.
   - For `mixture_to_exhaust` and `unsafe_changeover`, the chain leads from the tank or the still to the exhaust. For the first it's open once the step is done, and for the second it's open if the step's valves open before any close.
-  - For `trapped_mixture`, the chain leads to the exhaust from a volume that holds mixture, and is open if the step's valves open before any close. The same order in the earlier steps brings mixture to that volume. It was empty just before step `filled_at`, and hasn't been since.
+  - For `trapped_mixture`, the chain leads to the exhaust from a volume that holds mixture, and is open if the step's valves open before any close. In the same order, each step brings mixture to every volume that's taken to hold it, from one that held it before. The chain's first volume was empty just before step `filled_at`, and hasn't been since.
   - For `bad_recovery`, the volumes are all of those that break the rules, and no others.
 
 **Proved** of a page of the sheet, for any two files and any first step:
