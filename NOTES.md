@@ -1,23 +1,26 @@
 # Notes
 
 ## Open questions for the owner
-- **May a sheet be served from another review's copy of a lost file?** The ticket gives 503 to a review with a lost or damaged file. It gets that only if the disk has no intact copy of those bytes. So if two reviews share a valve map and the first one's copy is lost, its download gets 503, but its sheet gets 200 and is right. The same goes for damage that only touches the checksums after a file's bytes. That's because `server/attachments` can't read a file back or name it, and `server/blobs`, which can, is left out of this kit. With that module, `archive.read_files` would read just the review's own copies, and needn't list the folder.
+- **Should a step be refused if it pulses a valve into a volume that it recovers?** `[{"open":["V1"]}, {"close":["V1"],"pulse":["V2"],"recovered":["inlet"]}]` is accepted, and the inlet counts as empty. That follows the rules of recovery, which comes after the step's spreading and rests on the engineer's word. They also pass the same thing in two steps, where V2 is opened first and then closed along with V1. But an operator who pulses V2 after closing V1 refills the inlet from the still, and a later step could vent it. So README.md tells operators to pulse first. A `bad_recovery` would be safer, and would cost the engineer one more step.
 
 ## Rules that must always hold
-1. No step of an accepted recipe leaves an open path from the mixture tank or the still to the pump exhaust. In a recipe that the service accepts today, no order of moving its steps' valves lets mixture reach the exhaust, however many steps it takes. Only a valid recovery empties a volume.
+1. No step of an accepted recipe leaves an open path from the mixture tank or the still to the pump exhaust. In a recipe that the service accepts today, no order of moving its steps' valves lets mixture reach the exhaust, however many steps it takes. That includes the moment for which a pulsed valve is open. Only a valid recovery empties a volume.
 2. In an accepted recipe, the still heater is off at every step before the one that records condensation as complete.
 3. A recipe that names a valve that isn't in the map is refused, with all of the unknown names. Otherwise, so is one that recovers a volume that isn't in the map.
-4. A step changes only the valves that it mentions.
+4. A step changes only the valves that it mentions. A pulsed valve is closed once its step is done.
 5. A rejection names the first faulty step, and its chain's valves can really be open together in that step. For `trapped_mixture`, some order of moves really brings mixture along that chain. A recipe that breaks no rule is accepted.
 6. Only accepted recipes are stored, and operators get the very recipe and valve map that were reviewed, which never change or go missing. Whatever is uploaded later, every field of a stored review and both of its files stay as they were, even if it would now be rejected.
 7. An upload gets 200 or 201 only once its files are safely stored, even if an earlier copy was lost. The one exception is a repeat on a full disk.
-8. The operators' sheet shows the very state that the review judges, and never an unsafe step. Each of its pages has the refusal that the review's files would get today.
+8. The operators' sheet shows the very state that the review judges, and never an unsafe step. Each of its pages has the refusal that the review's files would get today. It shows just the valves that each step pulses.
+9. A sheet is made only from the very bytes that were reviewed. It may be served from another review's intact copy of them, and gets 503 if the disk has none.
+10. A recipe with no `pulse`, whenever it was stored or sent, gets the reply and the sheet that it got before there were pulses.
 
 ## Other rules
 - A recipe needs at least one step, and a map can't list a volume or a valve twice, or name a volume that it doesn't list.
 - Rejected uploads aren't kept. Other parts of the form, and the files' own names, are ignored, but a form may have only 1,000 parts, and its text fields have to be UTF-8.
 - In the list of reviews, a `?from=` that isn't a page's `next` is no error, and may give the first page.
 - A step may list a volume in `recovered` twice, which is the same as once.
+- Unknown valves are listed in the order of the steps, and within a step, those in `open`, then `close`, then `pulse`.
 - The sheet treats an empty `note` as none.
 - A repeat gives its files new ETags, so a download that's resumed across it gets the whole file again.
 - Recipes may share a name. A new one doesn't replace an older one, which stays listed.
