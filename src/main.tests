@@ -296,6 +296,97 @@ test "the tank and the still can't be recovered, which is reported ahead of the 
   })
 }
 
+test "a pulsed valve stays closed, where one that's opened would leak later" {
+  burp = recipe_file([
+    `{"open": ["V5"]}`,
+    `{"pulse": ["V4"], "note": "Burp the lines."}`,
+    `{"open": ["V1"]}`,
+  ])
+  with_server(() => {
+    reply = upload(burp, example_map)
+    expect reply.status() == 201 and reply.int_at("step_count") == 3
+
+    leak = upload(burp.replace("pulse", "open"), example_map)
+    expect leak.text_at("error") == "mixture_to_exhaust" and leak.int_at("step") == 3
+  })
+}
+
+test "a pulse that can open the tank or the still to the exhaust is rejected" {
+  with_server(() => {
+    expect_hasty_rejection(upload(recipe_file([`{"open": ["V1", "V5"]}`, `{"pulse": ["V4"]}`])))
+
+    // It may be open along with the step's other pulses, and whatever the step opens or closes.
+    for (first, second) in [
+      (`{}`, `{"pulse": ["V3", "V4"]}`),
+      (`{}`, `{"open": ["V4"], "pulse": ["V3"]}`),
+      (`{"open": ["V4"]}`, `{"close": ["V4"], "pulse": ["V3"]}`),
+      (`{"open": ["V3"]}`, `{"open": ["V4"], "pulse": ["V3"]}`),
+    ] {
+      expect rejection_of([first, second])
+        == ("unsafe_changeover", 2, `["V3","V4"]`, `["still","pump line","exhaust"]`)
+    }
+
+    expect stored_count() == 0
+  })
+}
+
+test "a pulse can fill a line, and can vent one that's been filled" {
+  with_server(() => {
+    expect trap_in([`{"pulse": ["V3"]}`, `{"open": ["V4"]}`])
+      == (2, `["V4"]`, `["pump line","exhaust"]`, 1)
+    expect trap_in([`{"open": ["V1", "V5"]}`, `{"close": ["V1"]}`, `{"pulse": ["V4"]}`])
+      == (3, `["V4"]`, `["pump line","exhaust"]`, 1)
+    expect trap_in([`{"pulse": ["V1"]}`, `{"pulse": ["V5"]}`, `{"pulse": ["V4"]}`])
+      == (3, `["V4"]`, `["pump line","exhaust"]`, 2)
+  })
+}
+
+test "a pulse can shut off a recovered volume, but doesn't give it a path to the tank" {
+  recover = `{"pulse": ["V1"], "recovered": ["inlet"]}`
+  with_server(() => {
+    expect bad_recovery_in(`{}`, recover)
+      == (`["inlet"]`, "inlet, which has no open path to the tank when the step begins.")
+    expect upload(recipe_file([`{"open": ["V1"]}`, recover, `{"open": ["V4", "V5"]}`])).status()
+      == 201
+  })
+}
+
+// NOTES.md asks the owner about this.
+test "a step's recovery comes after its pulses have spread the mixture" {
+  (fill, pump_out) = (`{"open": ["V1"]}`, `{"open": ["V4", "V5"]}`)
+  with_server(() => {
+    from_still = `{"close": ["V1"], "pulse": ["V2"], "recovered": ["inlet"]}`
+    expect upload(recipe_file([fill, from_still, pump_out])).status() == 201
+    expect trap_in([fill, from_still.replace("V2", "V5"), pump_out])
+      == (3, `["V4"]`, `["pump line","exhaust"]`, 2)
+  })
+}
+
+test "a pulse doesn't excuse its step's early heater" {
+  with_server(() => {
+    expect rejection_of([`{"pulse": ["V4"], "still_heater": "on"}`])
+      == ("early_heater", 1, "[]", "[]")
+  })
+}
+
+test "a malformed pulse is refused, and so is one of an unknown valve" {
+  with_server(() => {
+    for step in [`{"open": ["V4"], "pulse": ["V5", "V4"]}`, `{"close": ["V4"], "pulse": ["V4"]}`] {
+      reply = upload(recipe_file([`{}`, step]))
+      expect reply.status() == 400 and reply.text_at("error") == "bad_recipe"
+      expect reply.text_at("message").contains("step 2") and reply.text_at("message").contains("V4")
+    }
+
+    no_list = upload(recipe_file([`{"pulse": "V4"}`]))
+    expect no_list.status() == 400 and no_list.text_at("error") == "bad_recipe"
+
+    unknown = upload(recipe_file([`{"pulse": ["V9", "V4"]}`, `{"open": ["V8"], "pulse": ["V9"]}`]))
+    expect unknown.status() == 422 and unknown.text_at("error") == "unknown_valves"
+    expect unknown.json_at("valves") == `["V9","V8"]`
+    expect stored_count() == 0
+  })
+}
+
 test "the examples get the replies that README.md shows" {
   with_server(() => {
     expect upload(example_safe, example_map).status() == 201
@@ -801,6 +892,7 @@ test "a name of 0 or 201 bytes is refused, wherever it is" {
       safe_recipe().replace("Cooldown 0", name),
       recipe_file([`{"open": ["V1"]}`]).replace("V1", name),
       recipe_file([`{"close": ["V1"]}`]).replace("V1", name),
+      recipe_file([`{"pulse": ["V1"]}`]).replace("V1", name),
       recipe_file([`{"recovered": ["inlet"]}`]).replace("inlet", name),
     ] {
       reply = upload(recipe)

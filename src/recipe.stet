@@ -14,6 +14,7 @@ pub type Switch = on | off
 pub data Step {
   open: List<Name> = [],
   close: List<Name> = [],
+  pulse: List<Name> = [],      // Valves that are opened for a moment, and end the step closed.
   recovered: List<Name> = [],  // Volumes that have been pumped back into the tank.
   still_heater: Switch? = none,
   condensation_complete: Bool = false,
@@ -41,6 +42,15 @@ pub fn parse(file: [u8]) -> Recipe {
     if step.open.first_where(name => closed.has(name)) is some(name) {
       fail Malformed { message: "step {at + 1} both opens and closes {name}" }
     }
+
+    pulsed = Set.of(step.pulse)
+    if step.open.first_where(name => pulsed.has(name)) is some(name) {
+      fail Malformed { message: "step {at + 1} both opens and pulses {name}" }
+    }
+
+    if step.close.first_where(name => pulsed.has(name)) is some(name) {
+      fail Malformed { message: "step {at + 1} both closes and pulses {name}" }
+    }
   }
 
   // With two records, a heater that's switched on between them may or may not be early.
@@ -56,11 +66,14 @@ pub spec fn is_well_formed(steps: [Step]) -> Bool {
   1 <= steps.size <= 10_000
     and steps.count(step => step.condensation_complete) <= 1
     and every step in steps {
-      every name in step.open { not step.close.has(name) }
+      (every name in step.open { not step.close.has(name) })
+        and every name in step.pulse { not step.open.has(name) and not step.close.has(name) }
     }
 }
 
-pub spec fn Step.mentions(self, name: Name) -> Bool { @open.has(name) or @close.has(name) }
+pub spec fn Step.mentions(self, name: Name) -> Bool {
+  @open.has(name) or @close.has(name) or @pulse.has(name)
+}
 
 // Returns each valve name that isn't in the map, once, in the order of the steps.
 pub fn Recipe.unknown_valves(self, map: ValveMap) -> List<Name> {
@@ -75,7 +88,7 @@ pub fn Recipe.unknown_valves(self, map: ValveMap) -> List<Name> {
         == (@steps[..at].any(done => done.mentions(name)) and not map.has_valve(name))
     }
 
-    unknown.extend((step.open + step.close).filter(name => not map.has_valve(name)))
+    unknown.extend((step.open + step.close + step.pulse).filter(name => not map.has_valve(name)))
   }
 
   unknown.keys()

@@ -78,9 +78,11 @@ pub fn Plant.do_last_step(edit self, map: ValveMap, done: [Step]) -> Danger? {
   open_before = copy @open
   valve_states.move_valves(edit @open, map, step)
 
-  // The valves that are open before the step or after it may all be open while it's being done.
+  // The valves that are open before the step or after it, and those that it pulses, may all be open
+  // while it's being done.
   var open_at_once = copy @open
   open_at_once.add_all(open_before)
+  open_at_once.add_all(valve_states.pulsed_valves(map, step))
   proof spreading_agrees(@holding, open_at_once, done, map)
 
   // The tank and the still always hold mixture, so any leak from them is found here too.
@@ -312,10 +314,10 @@ pub spec fn is_open_after(done: [Step], name: Name) -> Bool {
 }
 
 // The last step's valves may move in any order, so those that were open before it and those that it
-// opens may all be open at once.
+// opens or pulses may all be open at once.
 pub spec fn may_be_open_during(done: [Step], name: Name) -> Bool {
   last = done.last() else return false
-  is_open_after(done[..done.size - 1], name) or last.open.has(name)
+  is_open_after(done[..done.size - 1], name) or last.open.has(name) or last.pulse.has(name)
 }
 
 pub spec fn is_heater_on_after(done: [Step]) -> Bool {

@@ -22,9 +22,12 @@ pub fn move_valves(edit open: BitSet, map: ValveMap, step: Step) {
     if step.mentions(valve.name) { open.has(number) == step.open.has(valve.name) }
   }
 
+  open.remove_all(pulsed_valves(map, step))
+
+  spec after_pulsing = open
   for at, name in step.close {
     invariant every bit: Int {
-      open.has(bit) == ((old open).has(bit) and not is_named(bit, map, step.close[..at]))
+      open.has(bit) == (after_pulsing.has(bit) and not is_named(bit, map, step.close[..at]))
     }
 
     open.remove(map.valve_number(name))
@@ -38,6 +41,13 @@ pub fn move_valves(edit open: BitSet, map: ValveMap, step: Step) {
 
     open.add(map.valve_number(name))
   }
+}
+
+pub fn pulsed_valves(map: ValveMap, step: Step) -> BitSet {
+  proved require every name in step.pulse { map.has_valve(name) }
+  claim every bit: Int { result.has(bit) == is_named(bit, map, step.pulse) }
+
+  BitSet.of(step.pulse.map(name => map.valve_number(name)))
 }
 
 spec fn is_named(bit: Int, map: ValveMap, names: [Name]) -> Bool {

@@ -15,3 +15,9 @@ test "opening an open valve or closing a closed one changes nothing" {
   move_valves(edit open, valve_map.parse(plant), Step { open: ["V1", "V1"], close: ["V2"] })
   expect open.list() == [0]
 }
+
+test "a pulsed valve ends closed, whether or not it was open" {
+  var open = BitSet.of([0, 3])
+  move_valves(edit open, valve_map.parse(plant), Step { pulse: ["V4", "V5", "V4"] })
+  expect open.list() == [0]
+}
