@@ -1229,6 +1229,77 @@ test "the sheet gives the state after each step, and its note if it has one" {
   })
 }
 
+// Uploads a safe recipe with the example map, and returns its sheet.
+fn sheet_for(steps: [Str]) -> Reply {
+  reply = upload(recipe_file(steps), example_map)
+  expect reply.status() == 201
+  sheet_of(reply.text_at("id"))
+}
+
+// How a step on the sheet ends if its lines are empty and the heater is off.
+const lines_empty = `"holding_mixture":["tank","still"],"still_heater":"off"}`
+
+test "the sheet has pulsed valves on the step that pulses them, and on no other" {
+  with_server(() => {
+    burp = `{"pulse": ["V4"], "note": "Burp the lines."}`
+    sheet = sheet_for([`{"open": ["V5"]}`, burp, `{"open": ["V1"]}`])
+    expect sheet.json_at("steps.0") == `{"step":1,"open_valves":["V5"],` + lines_empty
+    expect sheet.json_at("steps.1")
+      == `{"step":2,"note":"Burp the lines.","open_valves":["V5"],"pulsed_valves":["V4"],`
+        + lines_empty
+    expect sheet.json_at("steps.2")
+      == `{"step":3,"open_valves":["V1","V5"],`
+        + `"holding_mixture":["tank","inlet","still","pump line"],"still_heater":"off"}`
+  })
+}
+
+test "a valve that's pulsed twice is shown once, and an empty pulse is none" {
+  with_server(() => {
+    sheet = sheet_for([`{"pulse": ["V5", "V4", "V5"]}`, `{"pulse": []}`])
+    expect sheet.json_at("steps.0")
+      == `{"step":1,"open_valves":[],"pulsed_valves":["V4","V5"],` + lines_empty
+    expect sheet.json_at("steps.1") == `{"step":2,"open_valves":[],` + lines_empty
+  })
+}
+
+test "an open valve is shown closed from the step that pulses it" {
+  with_server(() => {
+    sheet = sheet_for([`{"open": ["V4", "V5"]}`, `{"pulse": ["V4"]}`, `{"open": ["V2"]}`])
+    expect sheet.json_at("steps.1")
+      == `{"step":2,"open_valves":["V5"],"pulsed_valves":["V4"],` + lines_empty
+    expect sheet.json_at("steps.2.open_valves") == `["V2","V5"]`
+  })
+}
+
+test "a recovered line may be burped, and its sheet is the same after a restart" {
+  with_server(() => {
+    recipe = recipe_file([
+      `{"open": ["V1", "V5"]}`,
+      `{"close": ["V1"], "recovered": ["inlet", "pump line"]}`,
+      `{"pulse": ["V4"]}`,
+      `{"open": ["V2"]}`,
+    ])
+    reply = upload(recipe, example_map)
+    expect reply.status() == 201
+    sheet = sheet_of(reply.text_at("id"))
+    expect sheet.json_at("steps.2")
+      == `{"step":3,"open_valves":["V5"],"pulsed_valves":["V4"],` + lines_empty
+
+    kill()
+    start([])
+    expect sheet_of(reply.text_at("id")).body == sheet.body
+  })
+}
+
+test "a step may pulse, record condensation and heat the still" {
+  with_server(() => {
+    step = `{"pulse": ["V4"], "still_heater": "on", "condensation_complete": true}`
+    expect sheet_for([step]).json_at("steps.0")
+      == `{"step":1,"open_valves":[],"pulsed_valves":["V4"],`
+        + `"holding_mixture":["tank","still"],"still_heater":"on"}`
+  })
+}
+
 test "the safe example's sheet ends with the mixture circulating" {
   with_server(() => {
     expect sheet_of(upload(example_safe, example_map).text_at("id")).json_at("steps.4")

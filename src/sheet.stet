@@ -5,6 +5,7 @@ import ./recipe { Step, Switch }
 import ./review { Verdict }
 import ./safety { Plant }
 import ./valve_map { ValveMap }
+import ./valve_states
 
 const page_size = 50
 
@@ -12,6 +13,7 @@ pub data Row is Json {
   step: Size,
   note: Text? = none,
   open_valves: List<Name>,
+  pulsed_valves: List<Name>? = none,
   holding_mixture: List<Name>,
   still_heater: Switch,
 }
@@ -83,22 +85,26 @@ fn rows_of(map: ValveMap, steps: [Step], from: Size) -> List<Row> {
 
 fn row_of(plant: Plant, map: ValveMap, done: [Step]) -> Row {
   proved require not done.is_empty() and plant.is_left_by(done, map)
+  proved require safety.names_known_valves(done, map)
   claim result.step == done.size and result.shows(done, map)
 
-  note = done[done.size - 1].note
+  step = done[done.size - 1]
+  pulsed = valve_states.pulsed_valves(map, step).list().map(valve => map.valves[valve].name)
   Row {
     step: done.size,
-    note: if note.is_empty() { none } else { note },
+    note: if step.note.is_empty() { none } else { step.note },
     open_valves: plant.open.list().map(valve => map.valves[valve].name),
+    pulsed_valves: if step.pulse.is_empty() { none } else { pulsed },
     holding_mixture: plant.holding.list().map(volume => map.volumes[volume]),
     still_heater: if plant.is_heater_on { :on } else { :off },
   }
 }
 
-// Whether the row has the last step's note, and just the state that these steps leave.
+// Whether the row has the last step's note and pulses, and just the state that these steps leave.
 pub spec fn Row.shows(self, done: [Step], map: ValveMap) -> Bool {
   not done.is_empty()
     and (@note else "") == done[done.size - 1].note
+    and @shows_pulses(done[done.size - 1])
     and (@still_heater is :on) == safety.is_heater_on_after(done)
     and (every name in @open_valves { map.valves.any(valve => valve.name == name) })
     and (every valve in map.valves {
@@ -108,4 +114,10 @@ pub spec fn Row.shows(self, done: [Step], map: ValveMap) -> Bool {
     and every volume, name in map.volumes {
       @holding_mixture.has(name) == safety.holds_after(done, volume, map)
     }
+}
+
+// Only a step that pulses has the field, and it names just those valves.
+pub spec fn Row.shows_pulses(self, step: Step) -> Bool {
+  names = @pulsed_valves else return step.pulse.is_empty()
+  not step.pulse.is_empty() and every name: Name { names.has(name) == step.pulse.has(name) }
 }

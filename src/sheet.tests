@@ -24,6 +24,12 @@ test "a row has the state once its step is done, with names in the map's order" 
   ]
 }
 
+test "pulsed valves are in the map's order, and only on their own step's row" {
+  steps = idle_steps(50) + [`{"pulse": ["V4", "A5", "V4"]}`, `{}`]
+  rows = page(recipe_file(steps), plant.replace("V5", "A5"), 50).rows
+  expect rows.map(row => row.pulsed_valves) == [none, some(["V4", "A5"]), none]
+}
+
 test "a page has 50 steps, and a next one only if a step is left" {
   expect numbers_on(idle_steps(50), 1) == (range(1, 50), none)
   expect numbers_on(idle_steps(51), 1) == (range(1, 50), some(51))
