@@ -401,19 +401,24 @@ test "the examples get the replies that README.md shows" {
   })
 }
 
-type Move = leave | open | close
+type Move = leave | open | close | pulse
 
 // What a step does to each valve and to the heater, whether it records condensation, and what it
 // recovers.
 data DrawnStep { moves: List<Move>, heats: Bool?, condenses: Bool, recovers: List<Place> = [] }
 
-fn DrawnStep.json(self, valve_count: Size) -> Text {
+fn DrawnStep.valves_that(self, move: Move, valve_count: Size) -> List<Text> {
   valves = List.filled_by(valve_count, at => (@moves[at], "V{at}"))
+  valves.filter(valve => valve.0 == move).map(valve => valve.1)
+}
+
+fn DrawnStep.json(self, valve_count: Size) -> Text {
   var step = json.object()
-    .put("open", valves.filter(valve => valve.0 is :open).map(valve => valve.1[..]))
-    .put("close", valves.filter(valve => valve.0 is :close).map(valve => valve.1[..]))
+    .put("open", @valves_that(:open, valve_count))
+    .put("close", @valves_that(:close, valve_count))
     .put("recovered", @recovers)
     .put("condensation_complete", @condenses)
+  if @moves.has(:pulse) { step = step.put("pulse", @valves_that(:pulse, valve_count)) }
   if @heats is some(is_on) {
     step = step.put("still_heater", if is_on { "on" } else { "off" })
   }
@@ -429,13 +434,18 @@ fn DrawnStep.states_from(self, before: OpenPipes, pipes: [Pipe]) -> List<OpenPip
   var states: List<OpenPipes> = [before]
   for number, pipe in pipes {
     if @moves[number] is :leave { continue }
+
+    // A pulsed valve may not have moved yet, or be open, or have closed again.
     var moved = copy states
-    for edit open in moved {
-      if @moves[number] is :open { open["V{number}"] = pipe }
-      if @moves[number] is :close { _ = open.swap_remove("V{number}") }
+    if @moves[number] is :open | :pulse {
+      for edit open in moved { open["V{number}"] = pipe }
+      states.extend(moved)
     }
 
-    states.append(moved)
+    if @moves[number] is :close | :pulse {
+      for edit open in moved { _ = open.swap_remove("V{number}") }
+      states.extend(moved)
+    }
   }
 
   states
@@ -555,10 +565,11 @@ fn upload_and_check(pipes: [Pipe], steps: [DrawnStep]) -> Bool {
       return false
     }
 
+    var row = json.object().put("step", at + 1).put("open_valves", open.keys().sorted())
+    pulsed = step.valves_that(:pulse, pipes.size)
+    if not pulsed.is_empty() { row = row.put("pulsed_valves", pulsed) }
     rows.push(
-      json.object()
-        .put("step", at + 1)
-        .put("open_valves", open.keys().sorted())
+      row
         .put("holding_mixture", places_in_map.filter(place => holding.has(place)))
         .put("still_heater", if heats { "on" } else { "off" })
         .finish()
@@ -642,6 +653,36 @@ test "on any small plant, recoveries agree with the plain model too" (seed: u64)
     for _ in 0..10 {
       pipes = draw_pipes(edit rng)
       _ = upload_and_check(pipes, draw_recovering_steps(pipes, edit rng))
+    }
+  })
+}
+
+// A pulse in place of a close leaves the same valves open, so a recovery stays valid.
+fn add_pulses(edit steps: List<DrawnStep>, edit rng: random.Rng) {
+  for edit step in steps {
+    for edit move in step.moves {
+      if rng.below(if move is :close { 3 } else { 16 }) == 0 { move = :pulse }
+    }
+  }
+}
+
+test "on any small plant, pulses agree with the plain model too" (seed: u64, recovers: Bool) {
+  with_server(() => {
+    var rng = random.new(seed)
+    for _ in 0..10 {
+      pipes = draw_pipes(edit rng)
+      var steps = if recovers {
+        draw_recovering_steps(pipes, edit rng)
+      } else {
+        draw_steps(edit rng)
+      }
+
+      add_pulses(edit steps, edit rng)
+
+      // The steps before a refused one are sent by themselves, so that their sheet is checked too.
+      for count in 1..=steps.size {
+        if not upload_and_check(pipes, steps[..count]) { break }
+      }
     }
   })
 }
