@@ -63,6 +63,17 @@ fn recovering_recipe(last_steps: [Text]) -> Text {
   recipe_of(steps + last_steps)
 }
 
+// Every step pulses the valve that guards the tank, and others along the line, so every search
+// covers the line. The first pulses all but the two that lead to the exhaust.
+fn pulsing_recipe(last_step: Str) -> Text {
+  burst = json.object().put("pulse", List.filled_by(31, at => "V{at + 1}")).finish()
+  var steps = List.filled(step_count, burst)
+  steps[0] = json.object().put("pulse", List.filled_by(998, at => "V{at}")).finish()
+  steps[1] = opening(List.filled_by(966, at => "V{at + 32}"))
+  steps[step_count - 1] = last_step
+  recipe_of(steps)
+}
+
 // Returns a name that takes six bytes of JSON for nearly each of its 200.
 fn wide_name(number: Int) -> Text { "{Char(u8(1))}".repeat(197) + number.zero_pad(3) }
 
@@ -133,6 +144,16 @@ fn main() {
   check(trapped.at("step").int() == step_count, "the last step is the unsafe one")
   check(trapped.at("filled_at").int() == 1, "the first step filled the line")
 
+  pulsing = upload(api, pulsing_recipe(`{"pulse": ["V0"]}`), 201).at("id").text()
+  first = sheet(api, pulsing, 1).at("steps").item(0)
+  check(first.at("pulsed_valves").decode<List<Text>>().size == 998, "every pulse is listed")
+  final = sheet(api, pulsing, step_count - 49).at("steps").item(49)
+  check(final.at("pulsed_valves").json() == `["V0"]`, "the last step has just its own pulse")
+
+  burped = upload(api, pulsing_recipe(`{"pulse": ["V999"]}`), 422)
+  check(burped.at("error").text() == "trapped_mixture", "the pulses filled the line")
+  check(burped.at("step").int() == step_count, "the last step is the unsafe one")
+
   (wide_recipe, wide_map) = wide_upload()
   wide = sheet(api, upload(api, wide_recipe, 201, wide_map).at("id").text(), 1).at("steps").item(49)
   check(wide.at("open_valves").decode<List<Text>>().size == 815, "every open valve is listed")
@@ -143,6 +164,9 @@ fn main() {
 
   unknown = upload(api, recipe_of([opening(names)]), 422)
   check(unknown.at("valves").decode<List<Text>>().size == 205_000, "every unknown name is listed")
+
+  unknown_pulses = upload(api, recipe_of([json.object().put("pulse", names).finish()]), 422)
+  check(unknown_pulses.at("valves").decode<List<Text>>() == names, "every unknown pulse is listed")
 
   // This takes the most memory to read.
   too_long = upload(api, recipe_of(List.filled(645_000, "\{}")), 400)
