@@ -330,11 +330,22 @@ pub spec fn is_heater_on_after(done: [Step]) -> Bool {
 
 // Harms that a safe recipe rules out. Each is worded without the term above that it checks.
 
+// Whether `moved` is how far a step may have got. A pulsed valve may be open, or closed again.
+pub spec fn is_partway(moved: Step, step: Step) -> Bool {
+  (every name in moved.open { step.open.has(name) or step.pulse.has(name) })
+    and (every name in moved.close { step.close.has(name) })
+    and every name in moved.pulse { step.pulse.has(name) }
+}
+
+// Whether `moved` has opened all that the step opens or pulses, and has closed nothing yet.
+pub spec fn has_only_opened(moved: Step, step: Step) -> Bool {
+  moved.open == step.open + step.pulse and moved.close.is_empty() and moved.pulse.is_empty()
+}
+
 // Whichever of a step's valves have moved so far, no mixture is let out.
 pub proof fn no_order_leaks(map: ValveMap, steps: [Step], at: Size, moved: Step, chain: Chain) {
   require is_safe_through(steps.size, steps, map), at < steps.size
-  require every name in moved.open { steps[at].open.has(name) }
-  require every name in moved.close { steps[at].close.has(name) }
+  require is_partway(moved, steps[at])
   claim not leaks_after(steps[..at] + [moved], chain, map)
 
   prove not may_leak_during(steps[..at + 1], chain, map)
@@ -370,9 +381,7 @@ pub spec fn can_get_to(volume: Size, done: [Step], crossings: Int, map: ValveMap
 pub spec fn can_cross(from: Size, to: Size, earlier: [Step], step: Step, map: ValveMap) -> Bool {
   any valve in map.valves {
     valve.joins(from, to) and any moved: Step {
-      (every name in moved.open { step.open.has(name) })
-        and (every name in moved.close { step.close.has(name) })
-        and is_open_after(earlier + [moved], valve.name)
+      is_partway(moved, step) and is_open_after(earlier + [moved], valve.name)
     }
   }
 }
@@ -410,15 +419,26 @@ pub proof fn heater_waits_for_condensation(map: ValveMap, steps: [Step], at: Siz
   claim any earlier in 0..=at { steps[earlier].condensation_complete }
 }
 
-// Nobody is told to open a valve that's directly between the mixture and the exhaust.
+// Nobody is told to open or pulse a valve that's directly between the mixture and the exhaust.
 pub proof fn vent_stays_shut(map: ValveMap, steps: [Step], at: Size, valve: Size, source: Size) {
   require is_safe_through(steps.size, steps, map), at < steps.size, valve < map.valves.size
   require source == map.mixture_tank or source == map.still
   require map.valves[valve].joins(source, map.pump_exhaust)
   claim not steps[at].open.has(map.valves[valve].name)
+  claim not steps[at].pulse.has(map.valves[valve].name)
 
   spec vent = Chain { volumes: [source, map.pump_exhaust], valves: [valve] }
-  prove not leaks_after(steps[..at + 1], vent, map)
+  prove not may_leak_during(steps[..at + 1], vent, map)
+}
+
+// A pulsed valve is closed once its step is done, and stays closed until a later step opens it.
+pub proof fn pulsed_valve_stays_closed(steps: [Step], at: Size, later: Size, name: Name) {
+  require recipe.is_well_formed(steps), at <= later < steps.size, steps[at].pulse.has(name)
+  require every between in at + 1..=later { not steps[between].open.has(name) }
+  claim not is_open_after(steps[..later + 1], name)
+  decreases later
+
+  if later > at { pulsed_valve_stays_closed(steps, at, later - 1, name) }
 }
 
 // No step is blamed for a changeover that can't happen. Its chain is open once the step's valves
@@ -426,7 +446,7 @@ pub proof fn vent_stays_shut(map: ValveMap, steps: [Step], at: Size, valve: Size
 pub proof fn changeover_can_happen(map: ValveMap, steps: [Step], moved: Step) {
   require names_known_valves(steps, map), names_known_volumes(steps, map)
   claim if first_hazard(map, steps) is some(Hazard { step, danger: :changeover(chain) }) {
-    if moved.open == steps[step - 1].open and moved.close.is_empty() {
+    if has_only_opened(moved, steps[step - 1]) {
       leaks_after(steps[..step - 1] + [moved], chain, map)
     }
   }
@@ -437,7 +457,7 @@ pub proof fn changeover_can_happen(map: ValveMap, steps: [Step], moved: Step) {
 pub proof fn trapped_mixture_can_escape(map: ValveMap, steps: [Step], moved: Step) {
   require names_known_valves(steps, map), names_known_volumes(steps, map)
   claim if first_hazard(map, steps) is some(Hazard { step, danger: :trapped(chain, _) }) {
-    if moved.open == steps[step - 1].open and moved.close.is_empty() {
+    if has_only_opened(moved, steps[step - 1]) {
       holds_after(steps[..step - 1], chain.volumes[0], map)
         and chain.trail().leads(chain.volumes[0], map.pump_exhaust, map)
         and every valve in chain.valves {
@@ -456,7 +476,7 @@ pub proof fn holding_can_happen(
   moved: Step,
   volume: Size,
 ) {
-  require moved.open == step.open, moved.close.is_empty()
+  require has_only_opened(moved, step)
   require volume != map.mixture_tank,
     volume != map.still,
     holds_after(earlier + [step], volume, map)

@@ -45,6 +45,9 @@ pub fn page(recipe_file: [u8], map_file: [u8], from: Size) -> Page {
       and row.shows(steps[..row.step], map)
   }
 
+  // No valve is shown both as pulsed and as open.
+  claim every row in result.rows { row.has_pulses_closed() }
+
   verdict = review.judge(recipe_file, map_file)
   passed = passed_count(verdict)
   if from > passed { return Page { rows: [], next: none, verdict } }
@@ -53,6 +56,10 @@ pub fn page(recipe_file: [u8], map_file: [u8], from: Size) -> Page {
   map = valve_map.parse(map_file) catch _ { panic("the review has read it") }
   last = min(from + page_size - 1, passed)
   rows = rows_of(map, cooldown.steps[..last], from)
+  prove every at, row in rows { row.has_pulses_closed() } by {
+    pulses_are_shown_closed(row, cooldown.steps[..last][..from + at], map)
+  }
+
   Page { rows, next: if last < passed { last + 1 } else { none }, verdict }
 }
 
@@ -120,4 +127,17 @@ pub spec fn Row.shows(self, done: [Step], map: ValveMap) -> Bool {
 pub spec fn Row.shows_pulses(self, step: Step) -> Bool {
   names = @pulsed_valves else return step.pulse.is_empty()
   not step.pulse.is_empty() and every name: Name { names.has(name) == step.pulse.has(name) }
+}
+
+pub spec fn Row.has_pulses_closed(self) -> Bool {
+  names = @pulsed_valves else return true
+  every name in names { not @open_valves.has(name) }
+}
+
+proof fn pulses_are_shown_closed(row: Row, done: [Step], map: ValveMap) {
+  require row.shows(done, map)
+  require every name in done[done.size - 1].pulse { not done[done.size - 1].open.has(name) }
+  claim row.has_pulses_closed()
+
+  prove every name in done[done.size - 1].pulse { not safety.is_open_after(done, name) }
 }
