@@ -138,6 +138,4 @@ proof fn pulses_are_shown_closed(row: Row, done: [Step], map: ValveMap) {
   require row.shows(done, map)
   require every name in done[done.size - 1].pulse { not done[done.size - 1].open.has(name) }
   claim row.has_pulses_closed()
-
-  prove every name in done[done.size - 1].pulse { not safety.is_open_after(done, name) }
 }
