@@ -7,7 +7,7 @@ An HTTP service that reviews a dilution refrigerator's cooldown recipe against t
 - There's no sign-in, so run it only where everyone who can reach it may upload and read.
 - A cooldown starts with every valve closed, the heater off and mixture only in the tank and the still, and operators must see to that before step 1.
 - A recipe is judged against the map that comes with it, so operators must check that the map is true of their plant.
-- The review takes the engineer's word that a recovery's pumping is finished. It checks only that the valves allow it, so operators must see that those volumes are empty before they shut them off.
+- The review takes the engineer's word that a recovery's pumping is finished. It checks only that the valves allow it, so operators must see that those volumes are empty before they shut them off. In a step that both pulses and recovers, they must do the pulses first, since a later one could fill the volume again.
 - A repeat of an accepted upload gets 200 on a full disk, without being stored afresh, so it doesn't mend a file that the disk has lost.
 - A sheet finds its two files by searching the stored ones for their hashes. That takes up to about a second in a full store, and an intact copy in another review stands in for one that's lost.
 
@@ -37,12 +37,15 @@ Both are JSON, and an unknown or repeated field is refused. Names have 1 to 200 
 | Field | Meaning |
 |-|-|
 | `open`, `close` | Lists of valves, with none in both. They may move in any order, or together |
+| `pulse` | A list of valves that are opened for a moment and closed again, with none that's also in `open` or `close`. Listing one twice is the same as once, and an empty list is the same as none |
 | `recovered` | A list of volumes that have been pumped back into the tank |
 | `still_heater` | `"on"` or `"off"` |
 | `condensation_complete` | `true` in at most one step. The heater may be on from that step onward, and never if there's none |
 | `note` | Text for the operators, which isn't reviewed |
 
-While a step is being done, every valve that was open before it and every valve that it opens may be open at once. If those make a path from the tank or the still to the exhaust, the step is unsafe, whichever list is written first. So close first, in a step of its own. A step may both open and close valves where no order can leak.
+While a step is being done, every valve that was open before it and every valve that it opens or pulses may be open at once. If those make a path from the tank or the still to the exhaust, the step is unsafe, whichever list is written first. So close first, in a step of its own. A step may both open and close valves where no order can leak.
+
+So `{"pulse": ["V4"]}` burps a line to the pump in one step, but is refused if mixture could get out in that moment. A step's pulses may overlap, so give each a step of its own if they mustn't. A pulsed valve ends its step closed, even if it was open when the step began, and stays closed until a later step opens it.
 
 The tank and the still always hold mixture, and other volumes start empty. In each step, mixture spreads from every volume that holds it, through all the valves that may be open at once. A volume then holds it until it's recovered, so a line that's been filled and shut off can't just be pumped out.
 
@@ -71,7 +74,7 @@ A refusal has an `error` and a `message`. A request that isn't a form gets 415, 
 
 The earliest faulty step is reported, whatever its danger, and within that step the first of these:
 - `mixture_to_exhaust`: a path from the tank or the still to the exhaust is open once the step is done. `valves` is a shortest chain that's open then, and `volumes` is what it passes through.
-- `unsafe_changeover`: such a path can be open while the step's valves move. The chain is a shortest one among the valves that may be open at once.
+- `unsafe_changeover`: such a path can be open while the step's valves move, as during a pulse. The chain is a shortest one among the valves that may be open at once.
 - `trapped_mixture`: the step can spread mixture to the exhaust from some other volume. The chain is a shortest one among the valves that may be open at once, from a volume that held mixture when the step began. `filled_at` is the step in which that volume last went from empty to holding.
 - `bad_recovery`: `volumes` has those that the step can't recover, once each and in the recipe's order, and the `message` says what's wrong with the first. `valves` is empty.
 - `early_heater`: the heater is on before condensation is recorded. `valves` and `volumes` are empty.
@@ -81,6 +84,8 @@ The earliest faulty step is reported, whatever its danger, and within that step 
 `GET /reviews/:id/steps` gives `steps`, `next` and `refusal`. Each of `steps` is the state once that step is done, with names in the map's order, and has a `note` only if the step does:
 
     {"step":2,"note":"Recover.","open_valves":["V5"],"holding_mixture":["tank","still"],"still_heater":"off"}
+
+A step that pulses also has `pulsed_valves`, with each name once. They aren't among its `open_valves`. Other steps have no such field.
 
 It gives 50 steps at a time, starting at step `?from=` (1). `next` is the following page's first step, or null. A `from` that isn't one of the recipe's step numbers gets 400, and an unknown id 404. If a file is lost or damaged, and the disk has no intact copy of it, the sheet gets 503.
 
@@ -96,21 +101,22 @@ Earlier versions of the service didn't follow trapped mixture, and the first one
 - A review ends with a verdict, and doesn't panic, given enough time and memory.
 - A file is refused as malformed just when the JSON reader refuses it, or it breaks a rule on this page or in NOTES.md. Otherwise what's reviewed has the very steps, valves and volumes that were read.
 - A well-formed recipe is accepted with a well-formed map if, and only if, all of these hold:
-  - No step leaves an open path from the tank or the still to the exhaust, or can open one while its valves move, in any order.
+  - No step leaves an open path from the tank or the still to the exhaust, or can open one while its valves move or are pulsed, in any order.
   - No step can spread mixture to the exhaust from any other volume that holds it.
   - Every recovery keeps the rules above.
   - The heater is off at every step before the one that records condensation.
   - It names only valves and volumes that are in the map. If it doesn't, the refusal lists all of the unknown valves, or else all of the unknown volumes, and no others.
-- In an accepted recipe, mixture that crosses one open valve at a time never gets to the exhaust, however many steps it takes and in whatever order their valves move. Only a valid recovery empties a volume, and once a step is done, no open valve joins an empty volume to one that holds mixture.
-- A step changes only the valves that it mentions, and leaves those as it says.
+- In an accepted recipe, mixture that crosses one open valve at a time never gets to the exhaust, however many steps it takes and in whatever order their valves move or are pulsed. That takes a recovered volume to be empty once its step is done, as Limits says. Only a valid recovery empties a volume, and once a step is done, no open valve joins an empty volume to one that holds mixture.
+- A step changes only the valves that it mentions, and leaves those as it says. A pulsed valve is closed once its step is done, and until a later step opens it.
 - A recipe that's rejected as unsafe really is unsafe at the step given, and at no earlier one. Of that step's dangers, it gets the first in the order above.
-  - For `mixture_to_exhaust` and `unsafe_changeover`, the chain leads from the tank or the still to the exhaust. For the first it's open once the step is done, and for the second it's open if the step's valves open before any close.
-  - For `trapped_mixture`, the chain leads to the exhaust from a volume that holds mixture, and is open if the step's valves open before any close. In the same order, each step brings mixture to every volume that's taken to hold it, from one that held it before. The chain's first volume was empty just before step `filled_at`, and hasn't been since.
+  - For `mixture_to_exhaust` and `unsafe_changeover`, the chain leads from the tank or the still to the exhaust. For the first it's open once the step is done, and for the second it's open if the step's valves, pulsed ones included, all open before any close.
+  - For `trapped_mixture`, the chain leads to the exhaust from a volume that holds mixture, and is open in that same order of moves. In that order, each step brings mixture to every volume that's taken to hold it, from one that held it before. The chain's first volume was empty just before step `filled_at`, and hasn't been since.
   - For `bad_recovery`, the volumes are all of those that break the rules, and no others.
 
 **Proved** of a page of the sheet, for any two files and any first step:
 - It has the next 50 of the steps that the review passes, or as many as are left, and the right `next`. None of them is unsafe.
 - Each has its own note, and just the open valves, the volumes holding mixture and the heater's state that the rules above are judged on.
+- Each has just the valves that its step pulses, and shows none of them as open. It has that list only if there are some.
 - Its `refusal` is the one that an upload of those files gets.
 
 **Proved** of an upload and the store, taking the store's library at its word:
@@ -126,7 +132,8 @@ Earlier versions of the service didn't follow trapped mixture, and the first one
 **Only tested:**
 - Reading the form, and what the JSON reader refuses: bad syntax, unknown or repeated fields, and names that are empty or too long.
 - That a rejection's chain is a shortest one.
-- That unknown and badly recovered volumes are listed once each, in the recipe's order, and that a sheet's names are in the map's order.
+- That unknown and badly recovered volumes are listed once each, in the recipe's order, and that a sheet's names are listed once each, in the map's order.
+- That a recipe with no `pulse` gets the reply and the sheet that it got before there were pulses.
 - The sheet's route: reading `from`, finding the files, writing the JSON, and its 400, 404 and 503.
 - Every `message`, the `error` of a 400, and whether an accepted upload gets 200 or 201, and with what body.
 - How ids are made, listing, and that downloads give the reviewed files, through crashes, disk faults and simultaneous uploads.
