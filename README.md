@@ -97,7 +97,7 @@ Earlier versions of the service didn't follow trapped mixture, and the first one
 
 ## What's proved, and what's tested
 
-**Proved** of the review, for any two files. The proofs start from what the library's JSON reader makes of them.
+**Proved** of the review, for any two files. The proofs start from what the library's JSON reader makes of them. They also take a recovered volume to be empty once its step is done. **That isn't proved, and can depend on the order of that step's moves:** a valve that's still open after the pumping ends, or is pulsed then, can fill the volume again, and a later step could vent it. Operators must see to this, as Limits says.
 - A review ends with a verdict, and doesn't panic, given enough time and memory.
 - A file is refused as malformed just when the JSON reader refuses it, or it breaks a rule on this page or in NOTES.md. Otherwise what's reviewed has the very steps, valves and volumes that were read.
 - A well-formed recipe is accepted with a well-formed map if, and only if, all of these hold:
@@ -106,26 +106,28 @@ Earlier versions of the service didn't follow trapped mixture, and the first one
   - Every recovery keeps the rules above.
   - The heater is off at every step before the one that records condensation.
   - It names only valves and volumes that are in the map. If it doesn't, the refusal lists all of the unknown valves, or else all of the unknown volumes, and no others.
-- In an accepted recipe, mixture that crosses one open valve at a time never gets to the exhaust, however many steps it takes and in whatever order their valves move or are pulsed. That takes a recovered volume to be empty once its step is done, as Limits says. Only a valid recovery empties a volume, and once a step is done, no open valve joins an empty volume to one that holds mixture.
+- If its recoveries really empty their volumes, an accepted recipe never lets mixture get to the exhaust, however many steps that would take and in whatever order the valves move or are pulsed.
+- Only a valid recovery empties a volume. Once a step is done, no open valve joins an empty volume to one that holds mixture.
 - A step changes only the valves that it mentions, and leaves those as it says. A pulsed valve is closed once its step is done, and until a later step opens it.
-- A recipe that's rejected as unsafe really is unsafe at the step given, and at no earlier one. Of that step's dangers, it gets the first in the order above.
-  - For `mixture_to_exhaust` and `unsafe_changeover`, the chain leads from the tank or the still to the exhaust. For the first it's open once the step is done, and for the second it's open if the step's valves, pulsed ones included, all open before any close.
-  - For `trapped_mixture`, the chain leads to the exhaust from a volume that holds mixture, and is open in that same order of moves. In that order, each step brings mixture to every volume that's taken to hold it, from one that held it before. The chain's first volume was empty just before step `filled_at`, and hasn't been since.
+- A recipe that's rejected as unsafe really is unsafe at the step given, and at no earlier one. Of that step's dangers, it gets the first in the order under Routes.
+  - For `mixture_to_exhaust`, the chain leads from the tank or the still to the exhaust, and is open once the step is done.
+  - For `unsafe_changeover`, it leads the same way. It's open if the step's valves, pulsed ones included, all open before any close.
+  - For `trapped_mixture`, it leads to the exhaust from a volume that was filled in step `filled_at`, and hasn't been empty since. Mixture really gets there, and out along the chain, if in every step the valves all open before any close.
   - For `bad_recovery`, the volumes are all of those that break the rules, and no others.
 
 **Proved** of a page of the sheet, for any two files and any first step:
-- It has the next 50 of the steps that the review passes, or as many as are left, and the right `next`. None of them is unsafe.
-- Each has its own note, and just the open valves, the volumes holding mixture and the heater's state that the rules above are judged on.
-- Each has just the valves that its step pulses, and shows none of them as open. It has that list only if there are some.
-- Its `refusal` is the one that an upload of those files gets.
+- It has at most 50 steps, in order from the one asked for, with none skipped and none unsafe. A `next` is the step after its last. That the sheet goes on to the recipe's last step, or right up to the refused one, is only tested.
+- Each step has its own note. Its open valves, its volumes holding mixture and its heater's state are just those that the review judged.
+- Each step lists just the valves that it pulses, and shows none of them as open. It has that list only if there are some.
+- The page's `refusal` is the one that an upload of those files gets.
 
 **Proved** of an upload and the store, taking the store's library at its word:
-- The upload's handler answers with the verdict on the whole of the form's `recipe` and `valve_map`, unless the form doesn't have one of each, the server is too busy, or storing fails. A refusal has the right status, and a 422 has the right `error`, `step`, `valves`, `volumes` and `filled_at`, by name and in the verdict's order.
-- A 200 or a 201 comes only after `archive.save` has saved a change, or looked up that pair's id and found a review. The lookup itself is only tested.
-- Only a pair that's safe together can be given to `archive.save`, and the handler gives it the form's two files, each in its own place. The row that it adds has that pair's id, and the recipe's name and step count.
+- An upload is answered with the verdict on the whole of its `recipe` and `valve_map`, unless the form doesn't have one of each, the server is too busy, or storing fails. A refusal has the right status, and a 422 has the right `error`, `step`, `valves`, `volumes` and `filled_at`.
+- An upload gets 200 or 201 only once its review has been saved, or one has been found under its id. Finding it is only tested.
+- Only a recipe and a map that are safe together are handed over to be stored, and they're the upload's own two files. A new review has their id, and the recipe's name and step count.
 - No route removes a stored review, or changes its name, step count or time.
 
-**Checked by the compiler:** apart from the store's own opening and upkeep, only `archive.save` can change the store, or write or remove a file.
+**Checked by the compiler:** apart from the store's own opening and upkeep, only the code that stores an accepted upload (`archive.save`) can change the store, or write or remove a file.
 
 **Checked at run time,** on every write, and not proved: a review's id was made from the two files that it holds, in order, and a stored file is only replaced by a copy with the same hash. So a review that mixes two uploads' files, or swaps its own, isn't saved. This rests on 128 bits of SHA-256. Each time a sheet is asked for, the files that are read for it are checked against the review's hashes.
 
