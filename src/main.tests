@@ -351,14 +351,86 @@ test "a pulse can shut off a recovered volume, but doesn't give it a path to the
   })
 }
 
-// NOTES.md asks the owner about this.
-test "a step's recovery comes after its pulses have spread the mixture" {
-  (fill, pump_out) = (`{"open": ["V1"]}`, `{"open": ["V4", "V5"]}`)
+// An operator who closes V1 first refills the inlet from the still, and step 3 vents it.
+fn refilling_recipe() -> Text {
+  recipe_file([
+    `{"open": ["V1"]}`,
+    `{"close": ["V1"], "pulse": ["V2"], "recovered": ["inlet"]}`,
+    `{"open": ["V4", "V5"]}`,
+  ])
+}
+
+// Expects step 2 to be refused for recovering these volumes, and the message to name the culprit.
+fn expect_refill(recipe: Str, volumes: Str, culprit: Str) {
+  reply = upload(recipe, example_map)
+  expect reply.status() == 422 and reply.text_at("error") == "bad_recovery"
+  expect reply.int_at("step") == 2 and reply.json_at("valves") == "[]"
+  expect reply.json_at("volumes") == volumes and reply.text_at("message").contains(culprit)
+  expect stored_count() == 0
+}
+
+test "a step that recovers can't open or pulse a shut valve on the tank's side" {
   with_server(() => {
-    from_still = `{"close": ["V1"], "pulse": ["V2"], "recovered": ["inlet"]}`
-    expect upload(recipe_file([fill, from_still, pump_out])).status() == 201
-    expect trap_in([fill, from_still.replace("V2", "V5"), pump_out])
-      == (3, `["V4"]`, `["pump line","exhaust"]`, 2)
+    expect_refill(refilling_recipe(), `["inlet"]`, "V2")
+    for move in ["pulse", "open"] {
+      step = `{"close": ["V1"], "pulse": ["V5"], "recovered": ["inlet"]}`.replace("pulse", move)
+      expect_refill(recipe_file([`{"open": ["V1"]}`, step]), `["inlet"]`, "V5")
+    }
+  })
+}
+
+test "nothing is recovered while the still is on the tank's side" {
+  with_server(() => {
+    beside_still = recipe_file([
+      `{"open": ["V1", "V2"]}`,
+      `{"close": ["V1", "V2"], "recovered": ["inlet"]}`,
+      `{"open": ["V4", "V5"]}`,
+    ])
+    expect_refill(beside_still, `["inlet"]`, "still")
+
+    through_still = recipe_file([
+      `{"open": ["V1", "V2", "V3"]}`,
+      `{"close": ["V3"], "recovered": ["pump line"]}`,
+      `{"open": ["V4"]}`,
+    ])
+    expect_refill(through_still, `["pump line"]`, "still")
+  })
+}
+
+test "a step that recovers can't shut a volume off from the tank without listing it" {
+  with_server(() => {
+    steps = [`{"open": ["V1", "V5"]}`, `{"close": ["V1", "V5"], "recovered": ["inlet"]}`]
+    expect_refill(recipe_file(steps), `["inlet"]`, "pump line")
+  })
+}
+
+test "a recovery that no order of moves can undo is accepted" {
+  (fill, pump_out) = (`{"open": ["V1"]}`, `{"open": ["V4", "V5"]}`)
+  recover = `{"close": ["V1"], "recovered": ["inlet"]}`
+  recipes = [
+    // The still is shut off first.
+    recipe_file([`{"open": ["V1", "V2"]}`, `{"close": ["V2"]}`, recover, pump_out]),
+
+    // The inlet stays open to the tank.
+    recipe_file([
+      `{"open": ["V1", "V5"]}`,
+      `{"close": ["V5"], "recovered": ["pump line"]}`,
+      `{"open": ["V4"]}`,
+    ]),
+
+    // Pulsing a valve that's open already only closes it, and opening one does nothing.
+    recipe_file([fill, `{"pulse": ["V1"], "recovered": ["inlet"]}`, pump_out]),
+    recipe_file([
+      `{"open": ["V1", "V5"]}`,
+      `{"open": ["V1"], "close": ["V5"], "recovered": ["pump line"]}`,
+    ]),
+
+    // V3 has no end on the tank's side.
+    recipe_file([fill, `{"close": ["V1"], "open": ["V3"], "recovered": ["inlet"]}`]),
+  ]
+
+  with_server(() => {
+    for recipe in recipes { expect upload(recipe, example_map).status() == 201 }
   })
 }
 
