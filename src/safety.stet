@@ -395,6 +395,35 @@ pub proof fn only_recovery_empties(map: ValveMap, steps: [Step], at: Size, volum
   stays_put(steps[..at + 1], volume, map)
 }
 
+// Operators pump a step's recovered volumes empty before its valves move. However far those have
+// got, nothing that could refill one is open to it. Whatever is, has been pumped empty along with
+// it, or is still being pumped.
+pub proof fn no_order_refills(
+  map: ValveMap,
+  steps: [Step],
+  at: Size,
+  moved: Step,
+  volume: Size,
+  source: Size,
+) {
+  require recipe.is_well_formed(steps), is_safe_through(steps.size, steps, map), at < steps.size
+  require is_recovered(steps[..at + 1], volume, map), is_partway(moved, steps[at])
+  require source < map.volumes.size, is_joined_after(steps[..at] + [moved], source, volume, map)
+  claim source != map.still
+  claim (source != map.mixture_tank and is_recovered(steps[..at + 1], source, map))
+    or is_pumped_throughout(source, steps[..at], steps[at], map)
+}
+
+// The pump runs on whatever is open to the tank. This volume is, before any of the step's valves
+// has moved, and whichever of them have.
+pub spec fn is_pumped_throughout(volume: Size, earlier: [Step], step: Step, map: ValveMap) -> Bool {
+  every moved: Step {
+    if is_partway(moved, step) {
+      is_joined_after(earlier + [moved], map.mixture_tank, volume, map)
+    }
+  }
+}
+
 // No volume is taken to be empty while a valve is open between it and one that holds mixture.
 pub proof fn empty_volumes_are_shut_off(
   map: ValveMap,
