@@ -1,10 +1,10 @@
 # Notes
 
 ## Open questions for the owner
-- **Should a step be refused if it pulses a valve into a volume that it recovers?** `[{"open":["V1"]}, {"close":["V1"],"pulse":["V2"],"recovered":["inlet"]}]` is accepted, and the inlet counts as empty. That follows the rules of recovery, which comes after the step's spreading and rests on the engineer's word. They also pass the same thing in two steps, where V2 is opened first and then closed along with V1. But an operator who pulses V2 after closing V1 refills the inlet from the still, and a later step could vent it. So README.md tells operators to pulse first. A `bad_recovery` would be safer, and would cost the engineer one more step.
+None.
 
 ## Rules that must always hold
-1. No step of an accepted recipe leaves an open path from the mixture tank or the still to the pump exhaust. In a recipe that the service accepts today, no order of moving its steps' valves lets mixture reach the exhaust, however many steps it takes. That includes the moment for which a pulsed valve is open. Only a valid recovery empties a volume.
+1. No step of an accepted recipe leaves an open path from the mixture tank or the still to the pump exhaust. In a recipe that the service accepts today, no order of moving its steps' valves lets mixture reach the exhaust, however many steps it takes. That includes the moment for which a pulsed valve is open. Only a valid recovery empties a volume, and once its pumping is finished, no order of its step's moves refills a volume that it recovers.
 2. In an accepted recipe, the still heater is off at every step before the one that records condensation as complete.
 3. A recipe that names a valve that isn't in the map is refused, with all of the unknown names. Otherwise, so is one that recovers a volume that isn't in the map.
 4. A step changes only the valves that it mentions. A pulsed valve is closed once its step is done.
@@ -13,13 +13,13 @@
 7. An upload gets 200 or 201 only once its files are safely stored, even if an earlier copy was lost. The one exception is a repeat on a full disk.
 8. The operators' sheet shows the very state that the review judges, and never an unsafe step. Each of its pages has the refusal that the review's files would get today. It shows just the valves that each step pulses.
 9. A sheet is made only from the very bytes that were reviewed. It may be served from another review's intact copy of them, and gets 503 if the disk has none.
-10. A recipe with no `pulse`, whenever it was stored or sent, gets the reply and the sheet that it got before there were pulses.
 
 ## Other rules
 - A recipe needs at least one step, and a map can't list a volume or a valve twice, or name a volume that it doesn't list.
 - Rejected uploads aren't kept. Other parts of the form, and the files' own names, are ignored, but a form may have only 1,000 parts, and its text fields have to be UTF-8.
 - In the list of reviews, a `?from=` that isn't a page's `next` is no error, and may give the first page.
 - A step may list a volume in `recovered` twice, which is the same as once.
+- If a step can't recover anything for several reasons, its `message` gives the first in README.md's order, and names the first such valve or volume in the map.
 - Unknown valves are listed in the order of the steps, and within a step, those in `open`, then `close`, then `pulse`.
 - The sheet treats an empty `note` as none.
 - A repeat gives its files new ETags, so a download that's resumed across it gets the whole file again.

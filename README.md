@@ -7,7 +7,7 @@ An HTTP service that reviews a dilution refrigerator's cooldown recipe against t
 - There's no sign-in, so run it only where everyone who can reach it may upload and read.
 - A cooldown starts with every valve closed, the heater off and mixture only in the tank and the still, and operators must see to that before step 1.
 - A recipe is judged against the map that comes with it, so operators must check that the map is true of their plant.
-- The review takes the engineer's word that a recovery's pumping is finished. It checks only that the valves allow it, so operators must see that those volumes are empty before they shut them off. In a step that both pulses and recovers, they must do the pulses first, since a later one could fill the volume again.
+- Operators must pump a recovery's volumes empty before they move that step's valves, in any order, and keep the pump running until those volumes are shut off. The review checks only that the valves allow it, and can't tell that the pumping is finished.
 - A repeat of an accepted upload gets 200 on a full disk, without being stored afresh, so it doesn't mend a file that the disk has lost.
 - A sheet finds its two files by searching the stored ones for their hashes. That takes up to about a second in a full store, and an intact copy in another review stands in for one that's lost.
 
@@ -51,6 +51,11 @@ The tank and the still always hold mixture, and other volumes start empty. In ea
 
 A step's `recovered` volumes are empty once it's done, after its spreading, and may be filled again. Each must have an open path to the tank when the step begins. Once the step is done, it must have none to the tank, the still, or a volume that the step doesn't list. The tank and the still can't be recovered. [This example](example/recovering.json) recovers a line and then pumps it out.
 
+The pump draws on the *tank's side*, which is the tank and every volume with an open path to it when the step begins. So that no order of moves can refill what's been pumped back, a step can't recover anything if:
+- the still is on the tank's side, or
+- it opens or pulses a valve that was shut, and that has an end on the tank's side, or
+- a volume that it doesn't list is on the tank's side, and has no open path to the tank once the step is done.
+
 An upload may have 2 MB, 10,000 steps, 1,000 volumes and 1,000 valves.
 
 ## Routes
@@ -76,7 +81,7 @@ The earliest faulty step is reported, whatever its danger, and within that step 
 - `mixture_to_exhaust`: a path from the tank or the still to the exhaust is open once the step is done. `valves` is a shortest chain that's open then, and `volumes` is what it passes through.
 - `unsafe_changeover`: such a path can be open while the step's valves move, as during a pulse. The chain is a shortest one among the valves that may be open at once.
 - `trapped_mixture`: the step can spread mixture to the exhaust from some other volume. The chain is a shortest one among the valves that may be open at once, from a volume that held mixture when the step began. `filled_at` is the step in which that volume last went from empty to holding.
-- `bad_recovery`: `volumes` has those that the step can't recover, once each and in the recipe's order, and the `message` says what's wrong with the first. `valves` is empty.
+- `bad_recovery`: `volumes` has those that the step can't recover, once each and in the recipe's order. If it can't recover anything, that's all that it lists, and the `message` names the volume or valve at fault. Otherwise the `message` says what's wrong with the first. `valves` is empty.
 - `early_heater`: the heater is on before condensation is recorded. `valves` and `volumes` are empty.
 
 ## The operators' sheet
@@ -93,11 +98,11 @@ On every page, `refusal` is the body that uploading the review's files would be 
 
 ## Older reviews
 
-Earlier versions of the service didn't follow trapped mixture, and the first ones judged only the state after each step. The reviews that they stored stay listed, with their files, even if they'd now be refused. The list doesn't mark them, so **before following a review, check that its sheet's `refusal` is null.** Sending such a review's files again gets the 422 and leaves the review as it is, so it doesn't mend a file that the disk has lost.
+Earlier versions of the service accepted recoveries that could be refilled, or didn't follow trapped mixture at all, and the first ones judged only the state after each step. The reviews that they stored stay listed, with their files, even if they'd now be refused. The list doesn't mark them, so **before following a review, check that its sheet's `refusal` is null.** Sending such a review's files again gets the 422 and leaves the review as it is, so it doesn't mend a file that the disk has lost.
 
 ## What's proved, and what's tested
 
-**Proved** of the review, for any two files. The proofs start from what the library's JSON reader makes of them. They also take a recovered volume to be empty once its step is done. **That isn't proved, and can depend on the order of that step's moves:** a valve that's still open after the pumping ends, or is pulsed then, can fill the volume again, and a later step could vent it. Operators must see to this, as Limits says.
+**Proved** of the review, for any two files. The proofs start from what the library's JSON reader makes of them. They also take a recovered volume to be empty once it's been pumped, and the pump to keep emptying whatever is open to the tank. Operators must see to this, as Limits says.
 - A review ends with a verdict, and doesn't panic, given enough time and memory.
 - A file is refused as malformed just when the JSON reader refuses it, or it breaks a rule on this page or in NOTES.md. Otherwise what's reviewed has the very steps, valves and volumes that were read.
 - A well-formed recipe is accepted with a well-formed map if, and only if, all of these hold:
@@ -106,14 +111,15 @@ Earlier versions of the service didn't follow trapped mixture, and the first one
   - Every recovery keeps the rules above.
   - The heater is off at every step before the one that records condensation.
   - It names only valves and volumes that are in the map. If it doesn't, the refusal lists all of the unknown valves, or else all of the unknown volumes, and no others.
-- If its recoveries really empty their volumes, an accepted recipe never lets mixture get to the exhaust, however many steps that would take and in whatever order the valves move or are pulsed.
+- Whichever of an accepted step's valves have moved, nothing that could refill a volume that it recovers is open to that volume. The still never is. Any other volume is either recovered with it, or is open to the tank throughout the step.
+- An accepted recipe never lets mixture get to the exhaust, however many steps that would take and in whatever order the valves move or are pulsed.
 - Only a valid recovery empties a volume. Once a step is done, no open valve joins an empty volume to one that holds mixture.
 - A step changes only the valves that it mentions, and leaves those as it says. A pulsed valve is closed once its step is done, and until a later step opens it.
 - A recipe that's rejected as unsafe really is unsafe at the step given, and at no earlier one. Of that step's dangers, it gets the first in the order under Routes.
   - For `mixture_to_exhaust`, the chain leads from the tank or the still to the exhaust, and is open once the step is done.
   - For `unsafe_changeover`, it leads the same way. It's open if the step's valves, pulsed ones included, all open before any close.
   - For `trapped_mixture`, it leads to the exhaust from a volume that was filled in step `filled_at`, and hasn't been empty since. Mixture really gets there, and out along the chain, if in every step the valves all open before any close.
-  - For `bad_recovery`, the volumes are all of those that break the rules, and no others.
+  - For `bad_recovery`, the volumes are all that the step lists if it can't recover anything, and otherwise just those that break the rules.
 
 **Proved** of a page of the sheet, for any two files and any first step:
 - It has at most 50 steps, in order from the one asked for, with none skipped and none unsafe. A `next` is the step after its last. That the sheet goes on to the recipe's last step, or right up to the refused one, is only tested.
@@ -135,12 +141,11 @@ Earlier versions of the service didn't follow trapped mixture, and the first one
 - Reading the form, and what the JSON reader refuses: bad syntax, unknown or repeated fields, and names that are empty or too long.
 - That a rejection's chain is a shortest one.
 - That unknown and badly recovered volumes are listed once each, in the recipe's order, and that a sheet's names are listed once each, in the map's order.
-- That a recipe with no `pulse` gets the reply and the sheet that it got before there were pulses.
 - The sheet's route: reading `from`, finding the files, writing the JSON, and its 400, 404 and 503.
 - Every `message`, the `error` of a 400, and whether an accepted upload gets 200 or 201, and with what body.
 - How ids are made, listing, and that downloads give the reviewed files, through crashes, disk faults and simultaneous uploads.
 - That a file which the disk has lost or damaged is never served as whole, and that sending it again mends it.
-- That an older review is still listed and served, before and after its files get a 422. The tests start on test/older-data and test/trapping-data, which earlier versions wrote.
+- That an older review is still listed and served, before and after its files get a 422. The tests start on test/older-data, test/trapping-data and test/refilling-data, which earlier versions wrote.
 - The limits on an upload's size and on the rate of uploads, and that the largest uploads and sheets are answered.
 - The refusals when the disk or the quota is full. The gate fills a small quota, and slow/full.stet fills the real one, which needs over 1 GiB of free disk:
 

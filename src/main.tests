@@ -259,6 +259,8 @@ fn bad_recovery_in(first: Str, second: Str) -> (Text, Text) {
   (reply.json_at("volumes"), reply.text_at("message").trim_prefix("Step 2 can't recover "))
 }
 
+const still_is_pumped = "anything, since still has an open path to the tank when the step begins."
+
 test "a recovered volume has to be open to the tank when its step begins" {
   no_path = "which has no open path to the tank when the step begins."
   with_server(() => {
@@ -272,8 +274,13 @@ test "a recovered volume has to be open to the tank when its step begins" {
 test "a recovered volume has to be shut off once its step is done" {
   fill = `{"open": ["V1", "V5"]}`
   with_server(() => {
-    expect bad_recovery_in(fill, `{"close": ["V1"], "recovered": ["pump line"]}`)
+    expect bad_recovery_in(fill, `{"recovered": ["pump line"]}`)
       == (`["pump line"]`, "pump line, which has an open path to inlet once the step is done.")
+    expect bad_recovery_in(fill, `{"close": ["V1"], "recovered": ["pump line"]}`)
+      == (
+        `["pump line"]`,
+        "anything, since it shuts inlet off from the tank without recovering it.",
+      )
     expect bad_recovery_in(fill, `{"recovered": ["pump line", "inlet"]}`)
       == (
         `["pump line","inlet"]`,
@@ -282,14 +289,15 @@ test "a recovered volume has to be shut off once its step is done" {
     expect bad_recovery_in(
       `{"open": ["V1", "V2"]}`,
       `{"close": ["V1"], "recovered": ["inlet", "still"]}`,
-    ) == (`["inlet","still"]`, "inlet, which has an open path to still once the step is done.")
+    ) == (`["inlet","still"]`, still_is_pumped)
   })
 }
 
 test "the tank and the still can't be recovered, which is reported ahead of the heater" {
   with_server(() => {
     step = `{"close": ["V1", "V2"], "recovered": ["still", "inlet"], "still_heater": "on"}`
-    expect bad_recovery_in(`{"open": ["V1", "V2"]}`, step)
+    expect bad_recovery_in(`{"open": ["V1", "V2"]}`, step) == (`["still","inlet"]`, still_is_pumped)
+    expect bad_recovery_in(`{"open": ["V1"]}`, step)
       == (`["still"]`, "still, which always holds mixture.")
     expect bad_recovery_in(`{}`, `{"recovered": ["tank"]}`)
       == (`["tank"]`, "tank, which always holds mixture.")
@@ -345,7 +353,10 @@ test "a pulse can shut off a recovered volume, but doesn't give it a path to the
   recover = `{"pulse": ["V1"], "recovered": ["inlet"]}`
   with_server(() => {
     expect bad_recovery_in(`{}`, recover)
-      == (`["inlet"]`, "inlet, which has no open path to the tank when the step begins.")
+      == (
+        `["inlet"]`,
+        "anything, since it opens or pulses V1, which has an end on the tank's side.",
+      )
     expect upload(recipe_file([`{"open": ["V1"]}`, recover, `{"open": ["V4", "V5"]}`])).status()
       == 201
   })
@@ -523,6 +534,31 @@ fn DrawnStep.states_from(self, before: OpenPipes, pipes: [Pipe]) -> List<OpenPip
   states
 }
 
+// Returns why this step can't recover anything, if it lists something and that's so.
+fn DrawnStep.pumping_fault(self, pipes: [Pipe], before: OpenPipes, after: OpenPipes) -> Text? {
+  if @recovers.is_empty() { return none }
+
+  tank_side = spread_fully(before.values(), [:tank])
+  if tank_side.has(:still) {
+    return "still has an open path to the tank when the step begins"
+  }
+
+  for number, (a, b) in pipes {
+    was_shut = not before.has("V{number}")
+    if @moves[number] is :open | :pulse and was_shut and (tank_side.has(a) or tank_side.has(b)) {
+      return "it opens or pulses V{number}, which has an end on the tank's side"
+    }
+  }
+
+  stranded = try places_in_map.first_where(place => {
+    tank_side.has(place)
+      and not @recovers.has(place)
+      and not spread_fully(after.values(), [place]).has(:tank)
+  })
+
+  "it shuts {stranded.name} off from the tank without recovering it"
+}
+
 // Returns the places that this step lists and can't recover, once each.
 fn DrawnStep.bad_recoveries(self, before: OpenPipes, after: OpenPipes) -> List<Place> {
   var bad = List<Place>()
@@ -612,6 +648,16 @@ fn upload_and_check(pipes: [Pipe], steps: [DrawnStep]) -> Bool {
     if states.filter_map(state => distance_to_exhaust(state.values(), held)).min()
         is some(distance) {
       expect_leak(reply, "trapped_mixture", at + 1, states, distance, holding)
+      return false
+    }
+
+    if step.pumping_fault(pipes, states[0], open) is some(fault) {
+      var listed = List<Place>()
+      for place in step.recovers { listed.push_unique(place) }
+      expect reply.status() == 422 and reply.text_at("error") == "bad_recovery"
+      expect reply.int_at("step") == at + 1
+      expect reply.json_at("valves") == "[]" and reply.json_at("volumes") == json.encode(listed)
+      expect reply.text_at("message") == "Step {at + 1} can't recover anything, since {fault}."
       return false
     }
 
@@ -713,6 +759,12 @@ fn draw_recovering_steps(pipes: [Pipe], edit rng: random.Rng) -> List<DrawnStep>
     states = step.states_from(open, pipes)
     if states.any(state => distance_to_exhaust(state.values()) is not none) { continue }
     open = states[states.size - 1]
+
+    // Most steps that can't recover anything don't try to, or few recipes would get far.
+    if step.pumping_fault(pipes, states[0], open) is not none and rng.below(6) > 0 {
+      step.recovers.clear()
+    }
+
     steps.push(step)
   }
 
@@ -1479,6 +1531,32 @@ test "an older review that traps mixture stays, and its sheet stops short with t
     start([])
 
     expect_trapping_review()
+  })
+}
+
+// The data folder that a build with laxer recoveries left, once it had accepted the safe example
+// and the refilling recipe with the example map. It too lacks only state.room.
+const refilling_data = embed "../test/refilling-data/"
+const example_safe_id = "7051473f1dea8c69218fec196d889bc6"
+const refilling_id = "a708606dc3d2e8bed5e9518048dd2d2d"
+
+test "an older review that refills a line stays, and its sheet stops short with today's refusal" {
+  with_data(refilling_data, () => {
+    again = upload(refilling_recipe(), example_map)
+    expect again.status() == 422 and again.text_at("error") == "bad_recovery"
+
+    listing = anonymous().get("/reviews")
+    expect listing.int_at("reviews.size") == 2
+    expect listing.text_at("reviews.0.id") == refilling_id
+      and listing.text_at("reviews.1.id") == example_safe_id
+    expect serves(refilling_id, refilling_recipe(), example_map)
+    expect serves(example_safe_id, example_safe, example_map)
+
+    expect sheet_of(refilling_id).body
+      == `{"steps":[{"step":1,"open_valves":["V1"],`
+        + `"holding_mixture":["tank","inlet","still"],"still_heater":"off"}],"next":null,"refusal":`
+        + again.body
+        + "}"
   })
 }
 

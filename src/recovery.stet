@@ -3,21 +3,75 @@ import bitset { BitSet }
 import ./leaks { is_joined }
 import ./valve_map { ValveMap }
 
-// Each volume that can't be recovered, once, in the step's order, and what's wrong with the first.
+// Each volume that can't be recovered, once, in the step's order, and what's wrong.
 pub data BadRecovery { volumes: List<Size>, fault: Fault }
 
-// `left_open` has the nearest volume that it should have been shut off from.
-pub type Fault = tank_or_still | no_path_to_tank | left_open(Size)
+pub type Fault =
+  // These are faults of the whole step, which then can't recover anything.
+  | pumps_still
+  | opens_valve(Size)
+  | strands_volume(Size)
+
+  // These are faults of the first volume. `left_open` has the nearest volume that it should have
+  // been shut off from.
+  | tank_or_still
+  | no_path_to_tank
+  | left_open(Size)
 
 pub spec fn BadRecovery.fits(self, map: ValveMap) -> Bool {
   not @volumes.is_empty()
     and (every volume in @volumes { volume < map.volumes.size })
-    and if @fault is :left_open(other) { other < map.volumes.size }
+    and (if @fault is :opens_valve(valve) { valve < map.valves.size })
+    and if @fault is :strands_volume(other) | :left_open(other) { other < map.volumes.size }
 }
 
-// `before` and `after` are the valves that are open when the step begins, and once it's done.
-pub fn check(map: ValveMap, listed: [Size], before: BitSet, after: BitSet) -> BadRecovery? {
+// `before`, `during` and `after` are the valves that are open when the step begins, that may be
+// open while it's being done, and that are open once it's done.
+pub fn check(
+  map: ValveMap,
+  listed: [Size],
+  before: BitSet,
+  during: BitSet,
+  after: BitSet,
+) -> BadRecovery? {
   proved require every volume in listed { volume < map.volumes.size }
+  proved require every valve: Int {
+    if during.has(valve) { 0 <= valve < map.valves.size }
+  }
+
+  claim if result is some(bad) {
+    bad.fits(map) and every volume: Size {
+      bad.volumes.has(volume)
+        == (listed.has(volume)
+          and not (is_pumping_safe(listed, map, before, during, after)
+            and is_recoverable(volume, listed, map, before, after)))
+    }
+  } else {
+    every volume in listed {
+      is_pumping_safe(listed, map, before, during, after)
+        and is_recoverable(volume, listed, map, before, after)
+    }
+  }
+
+  if listed.is_empty() { return none }
+
+  tank_side = leaks.spread(map, before, BitSet.of([map.mixture_tank]))
+  if pumping_fault(map, listed, tank_side, before, during, after) is some(fault) {
+    return BadRecovery { volumes: Set.of(listed).keys(), fault }
+  }
+
+  check_volumes(map, listed, tank_side, before, after)
+}
+
+fn check_volumes(
+  map: ValveMap,
+  listed: [Size],
+  tank_side: BitSet,
+  before: BitSet,
+  after: BitSet,
+) -> BadRecovery? {
+  proved require every volume in listed { volume < map.volumes.size }
+  proved require is_tank_side(tank_side, map, before)
   claim if result is some(bad) {
     bad.fits(map) and every volume: Size {
       bad.volumes.has(volume)
@@ -27,21 +81,17 @@ pub fn check(map: ValveMap, listed: [Size], before: BitSet, after: BitSet) -> Ba
     every volume in listed { is_recoverable(volume, listed, map, before, after) }
   }
 
-  if listed.is_empty() { return none }
-
   var others = BitSet.of(listed).complement(map.volumes.size)
   others.add(map.mixture_tank)
   others.add(map.still)
 
-  joined_to_tank = leaks.spread(map, before, BitSet.of([map.mixture_tank]))
   joined_to_others = leaks.spread(map, after, others)
-  offending =
-    listed.filter(volume => not joined_to_tank.has(volume) or joined_to_others.has(volume))
+  offending = listed.filter(volume => not tank_side.has(volume) or joined_to_others.has(volume))
   first = try offending.first()
 
   fault: Fault = if first == map.mixture_tank or first == map.still {
     :tank_or_still
-  } else if not joined_to_tank.has(first) {
+  } else if not tank_side.has(first) {
     :no_path_to_tank
   } else {
     chain = leaks.find_chain(map, after, others, first) else panic("it's joined to one of them")
@@ -49,6 +99,65 @@ pub fn check(map: ValveMap, listed: [Size], before: BitSet, after: BitSet) -> Ba
   }
 
   BadRecovery { volumes: Set.of(offending).keys(), fault }
+}
+
+// The pump empties the whole of the tank's side, and then the valves move in any order. So nothing
+// may feed that side, and the pump mustn't lose hold of a volume that isn't recovered.
+fn pumping_fault(
+  map: ValveMap,
+  listed: [Size],
+  tank_side: BitSet,
+  before: BitSet,
+  during: BitSet,
+  after: BitSet,
+) -> Fault? {
+  proved require every valve: Int {
+    if during.has(valve) { 0 <= valve < map.valves.size }
+  }
+
+  proved require is_tank_side(tank_side, map, before)
+  claim (result is none) == is_pumping_safe(listed, map, before, during, after)
+
+  if tank_side.has(map.still) { return :pumps_still }
+
+  var opened = copy during
+  opened.remove_all(before)
+  for number in opened.list() {
+    valve = map.valves[number]
+    if tank_side.has(valve.a) or tank_side.has(valve.b) { return :opens_valve(number) }
+  }
+
+  var stranded = copy tank_side
+  stranded.remove_all(BitSet.of(listed))
+  stranded.remove_all(leaks.spread(map, after, BitSet.of([map.mixture_tank])))
+  :strands_volume(try stranded.first_from(0))
+}
+
+spec fn is_tank_side(volumes: BitSet, map: ValveMap, before: BitSet) -> Bool {
+  leaks.are_volumes(volumes, map) and every volume: Size {
+    volumes.has(volume) == is_joined(map.mixture_tank, volume, map, before)
+  }
+}
+
+pub spec fn is_pumping_safe(
+  listed: [Size],
+  map: ValveMap,
+  before: BitSet,
+  during: BitSet,
+  after: BitSet,
+) -> Bool {
+  not is_joined(map.mixture_tank, map.still, map, before)
+    and (every number, valve in map.valves {
+      if during.has(number) and not before.has(number) {
+        not is_joined(map.mixture_tank, valve.a, map, before)
+          and not is_joined(map.mixture_tank, valve.b, map, before)
+      }
+    })
+    and every other in 0..map.volumes.size {
+      if is_joined(map.mixture_tank, other, map, before) and not listed.has(other) {
+        is_joined(map.mixture_tank, other, map, after)
+      }
+    }
 }
 
 pub spec fn is_recoverable(

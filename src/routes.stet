@@ -291,12 +291,19 @@ fn unsafe_reply(rejection: Rejection) -> UnsafeReply {
     :bad_recovery(bad) => {
       volumes = bad.volumes.map(volume => map.volumes[volume])
       fault: Text = match bad.fault {
-        :tank_or_still => "always holds mixture"
-        :no_path_to_tank => "has no open path to the tank when the step begins"
-        :left_open(other) => "has an open path to {map.volumes[other]} once the step is done"
+        :pumps_still => "anything, since {map.volumes[map.still]} has an open path to the tank "
+          + "when the step begins"
+        :opens_valve(valve) => "anything, since it opens or pulses {map.valves[valve].name}, "
+          + "which has an end on the tank's side"
+        :strands_volume(other) => "anything, since it shuts {map.volumes[other]} off from the tank "
+          + "without recovering it"
+        :tank_or_still => "{volumes[0]}, which always holds mixture"
+        :no_path_to_tank => "{volumes[0]}, which has no open path to the tank when the step begins"
+        :left_open(other) =>
+          "{volumes[0]}, which has an open path to {map.volumes[other]} once the step is done"
       }
 
-      message = "Step {step} can't recover {volumes[0]}, which {fault}."
+      message = "Step {step} can't recover {fault}."
       UnsafeReply { error: "bad_recovery", message, step, volumes }
     }
     :early_heater => {

@@ -95,8 +95,8 @@ pub fn Plant.do_last_step(edit self, map: ValveMap, done: [Step]) -> Danger? {
   proof no_leak_is_missed(done, map)
 
   recovered = step.recovered.map(name => map.volume_number(name))
-  proof recovery_agrees(recovered, open_before, @open, done, map)
-  if recovery.check(map, recovered, open_before, @open) is some(bad) {
+  proof recovery_agrees(recovered, open_before, open_at_once, @open, done, map)
+  if recovery.check(map, recovered, open_before, open_at_once, @open) is some(bad) {
     prove bad.volumes.has(bad.volumes[0]) and is_badly_recovered(done, bad.volumes[0], map)
 
     return :bad_recovery(bad)
@@ -277,16 +277,40 @@ pub spec fn recovers_validly(done: [Step], map: ValveMap) -> Bool {
 }
 
 pub spec fn is_badly_recovered(done: [Step], volume: Size, map: ValveMap) -> Bool {
-  is_recovered(done, volume, map) and not can_recover(done, volume, map)
+  is_recovered(done, volume, map)
+    and not (pumps_safely(done, map) and can_recover(done, volume, map))
+}
+
+// What the last step has to keep to if it recovers anything. The still isn't on the tank's side, no
+// shut valve with an end there is opened or pulsed, and each volume there is recovered or is left
+// open to the tank.
+pub spec fn pumps_safely(done: [Step], map: ValveMap) -> Bool {
+  not done.is_empty()
+    and not is_on_tank_side(done, map.still, map)
+    and (every valve in map.valves {
+      if may_be_open_during(done, valve.name)
+          and not is_open_after(done[..done.size - 1], valve.name) {
+        not is_on_tank_side(done, valve.a, map) and not is_on_tank_side(done, valve.b, map)
+      }
+    })
+    and every other in 0..map.volumes.size {
+      if is_on_tank_side(done, other, map) and not is_recovered(done, other, map) {
+        is_joined_after(done, map.mixture_tank, other, map)
+      }
+    }
+}
+
+// Whether it's the tank, or has an open path to it when the last step begins.
+pub spec fn is_on_tank_side(done: [Step], volume: Size, map: ValveMap) -> Bool {
+  not done.is_empty() and is_joined_after(done[..done.size - 1], map.mixture_tank, volume, map)
 }
 
 // It's open to the tank when the last step begins. Once that's done, it's shut off from the tank,
 // the still and every volume that the step doesn't list.
 pub spec fn can_recover(done: [Step], volume: Size, map: ValveMap) -> Bool {
-  not done.is_empty()
-    and volume != map.mixture_tank
+  volume != map.mixture_tank
     and volume != map.still
-    and is_joined_after(done[..done.size - 1], map.mixture_tank, volume, map)
+    and is_on_tank_side(done, volume, map)
     and every other in 0..map.volumes.size {
       if is_joined_after(done, other, volume, map) {
         other != map.mixture_tank and other != map.still and is_recovered(done, other, map)
@@ -390,7 +414,8 @@ pub spec fn can_cross(from: Size, to: Size, earlier: [Step], step: Step, map: Va
 pub proof fn only_recovery_empties(map: ValveMap, steps: [Step], at: Size, volume: Size) {
   require is_safe_through(steps.size, steps, map), at < steps.size, volume < map.volumes.size
   require holds_after(steps[..at], volume, map), not holds_after(steps[..at + 1], volume, map)
-  claim steps[at].recovered.has(map.volumes[volume]) and can_recover(steps[..at + 1], volume, map)
+  claim steps[at].recovered.has(map.volumes[volume])
+  claim pumps_safely(steps[..at + 1], map) and can_recover(steps[..at + 1], volume, map)
 
   stays_put(steps[..at + 1], volume, map)
 }
@@ -412,6 +437,16 @@ pub proof fn no_order_refills(
   claim source != map.still
   claim (source != map.mixture_tank and is_recovered(steps[..at + 1], source, map))
     or is_pumped_throughout(source, steps[..at], steps[at], map)
+
+  spec done = steps[..at + 1]
+  prove is_last_step_safe(done, map) and not is_badly_recovered(done, volume, map)
+  prove done[..done.size - 1] == steps[..at]
+  prove may_be_joined_during(done, source, volume, map)
+  tank_side_is_sealed(done, source, volume, map)
+  if source == map.mixture_tank or not is_recovered(done, source, map) {
+    prove not is_badly_recovered(done, source, map)
+    stays_open_to_tank(done, source, map)
+  }
 }
 
 // The pump runs on whatever is open to the tank. This volume is, before any of the step's valves

@@ -53,6 +53,7 @@ proof fn paths_agree(open: BitSet, done: [Step], map: ValveMap) {
 proof fn recovery_agrees(
   listed: [Size],
   before: BitSet,
+  during: BitSet,
   after: BitSet,
   done: [Step],
   map: ValveMap,
@@ -61,11 +62,14 @@ proof fn recovery_agrees(
   require every volume: Size { listed.has(volume) == is_recovered(done, volume, map) }
   require every number, valve in map.valves {
     before.has(number) == is_open_after(done[..done.size - 1], valve.name)
+      and during.has(number) == may_be_open_during(done, valve.name)
       and after.has(number) == is_open_after(done, valve.name)
   }
 
   claim every volume: Size {
-    (listed.has(volume) and not recovery.is_recoverable(volume, listed, map, before, after))
+    (listed.has(volume)
+        and not (recovery.is_pumping_safe(listed, map, before, during, after)
+          and recovery.is_recoverable(volume, listed, map, before, after)))
       == is_badly_recovered(done, volume, map)
   }
 
@@ -139,5 +143,97 @@ proof fn crosses_in_any_order(done: [Step], from: Size, to: Size, map: ValveMap)
     }
   } by {
     crosses(done, number, from, to, map)
+  }
+}
+
+// In a step that pumps safely, no path leads onto the tank's side or off it.
+proof fn tank_side_is_sealed(done: [Step], from: Size, to: Size, map: ValveMap) {
+  require pumps_safely(done, map), may_be_joined_during(done, from, to, map)
+  claim is_on_tank_side(done, from, map) == is_on_tank_side(done, to, map)
+
+  prove every trail: Trail {
+    if trail.leads(from, to, map)
+        and every valve in trail.valves { may_be_open_during(done, map.valves[valve].name) } {
+      is_on_tank_side(done, from, map) == is_on_tank_side(done, to, map)
+    }
+  } by {
+    trail_keeps_side(done, trail, trail.valves.size, from, to, map)
+  }
+}
+
+proof fn trail_keeps_side(
+  done: [Step],
+  trail: Trail,
+  at: Int,
+  from: Size,
+  to: Size,
+  map: ValveMap,
+) {
+  require pumps_safely(done, map), trail.leads(from, to, map), 0 <= at <= trail.valves.size
+  require every valve in trail.valves { may_be_open_during(done, map.valves[valve].name) }
+  claim is_on_tank_side(done, trail.volumes[at], map) == is_on_tank_side(done, from, map)
+  decreases at
+
+  if at > 0 {
+    trail_keeps_side(done, trail, at - 1, from, to, map)
+    valve_keeps_side(done, trail.valves[at - 1], trail.volumes[at - 1], trail.volumes[at], map)
+    valve_keeps_side(done, trail.valves[at - 1], trail.volumes[at], trail.volumes[at - 1], map)
+  }
+}
+
+proof fn valve_keeps_side(done: [Step], valve: Size, from: Size, to: Size, map: ValveMap) {
+  require pumps_safely(done, map), valve < map.valves.size, map.valves[valve].joins(from, to)
+  require may_be_open_during(done, map.valves[valve].name)
+  claim if is_on_tank_side(done, from, map) {
+    is_on_tank_side(done, to, map) and is_open_after(done[..done.size - 1], map.valves[valve].name)
+  }
+
+  spec earlier = done[..done.size - 1]
+  if is_on_tank_side(done, from, map) {
+    prove is_open_after(earlier, map.valves[valve].name)
+    prove every trail: Trail {
+      if trail.leads(map.mixture_tank, from, map)
+          and every passed in trail.valves { is_open_after(earlier, map.valves[passed].name) } {
+        is_joined_after(earlier, map.mixture_tank, to, map)
+      }
+    } by {
+      prove trail.then(valve, to).leads(map.mixture_tank, to, map)
+    }
+  }
+}
+
+// A path to the tank that's open once such a step is done was open before it, and never shut.
+proof fn stays_open_to_tank(done: [Step], volume: Size, map: ValveMap) {
+  require pumps_safely(done, map), is_joined_after(done, map.mixture_tank, volume, map)
+
+  spec earlier = done[..done.size - 1]
+  spec last = done[done.size - 1]
+
+  require every name in last.open { not last.close.has(name) and not last.pulse.has(name) }
+
+  claim is_pumped_throughout(volume, earlier, last, map)
+
+  prove Trail { volumes: [map.mixture_tank], valves: [] }.leads(
+    map.mixture_tank, map.mixture_tank, map,
+  )
+  prove is_on_tank_side(done, map.mixture_tank, map)
+  prove every trail: Trail {
+    if trail.leads(map.mixture_tank, volume, map)
+        and every valve in trail.valves { is_open_after(done, map.valves[valve].name) } {
+      is_pumped_throughout(volume, earlier, last, map)
+    }
+  } by {
+    prove every at, valve in trail.valves { is_open_after(earlier, map.valves[valve].name) } by {
+      trail_keeps_side(done, trail, at, map.mixture_tank, volume, map)
+      valve_keeps_side(done, valve, trail.volumes[at], trail.volumes[at + 1], map)
+    }
+
+    prove every moved: Step {
+      if is_partway(moved, last) {
+        is_joined_after(earlier + [moved], map.mixture_tank, volume, map)
+      }
+    } by {
+      prove every valve in trail.valves { is_open_after(earlier + [moved], map.valves[valve].name) }
+    }
   }
 }

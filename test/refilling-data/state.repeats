@@ -1,0 +1,1 @@
+¡Ðâ¶çþ^T\"p[‚e]6{;zÕ{ŽûÒ¼}\ž£½®c‡
