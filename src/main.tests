@@ -1465,6 +1465,27 @@ test "a step may pulse, record condensation and heat the still" {
   })
 }
 
+test "the sheet says what a step recovers, and which step records condensation" {
+  with_server(() => {
+    sheet = sheet_for([
+      `{"open": ["V1", "V5"], "recovered": []}`,
+      `{"close": ["V1", "V5"], "recovered": ["pump line", "inlet", "pump line"], `
+        + `"condensation_complete": false}`,
+      `{"condensation_complete": true}`,
+      `{"still_heater": "on"}`,
+    ])
+    expect sheet.json_at("steps.0")
+      == `{"step":1,"open_valves":["V1","V5"],`
+        + `"holding_mixture":["tank","inlet","still","pump line"],"still_heater":"off"}`
+    expect sheet.json_at("steps.1")
+      == `{"step":2,"recovered_volumes":["inlet","pump line"],"open_valves":[],` + lines_empty
+    expect sheet.json_at("steps.2")
+      == `{"step":3,"condensation_complete":true,"open_valves":[],` + lines_empty
+    expect sheet.json_at("steps.3")
+      == `{"step":4,"open_valves":[],"holding_mixture":["tank","still"],"still_heater":"on"}`
+  })
+}
+
 test "the safe example's sheet ends with the mixture circulating" {
   with_server(() => {
     expect sheet_of(upload(example_safe, example_map).text_at("id")).json_at("steps.4")
@@ -1557,6 +1578,22 @@ test "an older review that refills a line stays, and its sheet stops short with 
         + `"holding_mixture":["tank","inlet","still"],"still_heater":"off"}],"next":null,"refusal":`
         + again.body
         + "}"
+  })
+}
+
+test "an older review's sheet says which step records condensation" {
+  with_data(refilling_data, () => {
+    inlet_full = `"holding_mixture":["tank","inlet","still"],"still_heater":"off"}`
+    steps = [
+      `{"step":1,"note":"Pump out the lines.","open_valves":["V4","V5"],` + lines_empty,
+      `{"step":2,"open_valves":[],` + lines_empty,
+      `{"step":3,"note":"Condense the mixture.","open_valves":["V1","V2"],` + inlet_full,
+      `{"step":4,"condensation_complete":true,"open_valves":["V2"],` + inlet_full,
+      `{"step":5,"note":"Circulate.","open_valves":["V2","V3","V5"],`
+        + `"holding_mixture":["tank","inlet","still","pump line"],"still_heater":"on"}`,
+    ]
+    expect sheet_of(example_safe_id).body
+      == `{"steps":[` + steps.join(",") + `],"next":null,"refusal":null}`
   })
 }
 
