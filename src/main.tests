@@ -683,7 +683,11 @@ fn upload_and_check(pipes: [Pipe], steps: [DrawnStep]) -> Bool {
       return false
     }
 
-    var row = json.object().put("step", at + 1).put("open_valves", open.keys().sorted())
+    var row = json.object().put("step", at + 1)
+    recovered = places_in_map.filter(place => step.recovers.has(place))
+    if not recovered.is_empty() { row = row.put("recovered_volumes", recovered) }
+    if step.condenses { row = row.put("condensation_complete", true) }
+    row = row.put("open_valves", open.keys().sorted())
     pulsed = step.valves_that(:pulse, pipes.size)
     if not pulsed.is_empty() { row = row.put("pulsed_valves", pulsed) }
     rows.push(

@@ -12,6 +12,8 @@ const page_size = 50
 pub data Row is Json {
   step: Size,
   note: Text? = none,
+  recovered_volumes: List<Name>? = none,
+  condensation_complete: Bool? = none,
   open_valves: List<Name>,
   pulsed_valves: List<Name>? = none,
   holding_mixture: List<Name>,
@@ -107,11 +109,10 @@ fn row_of(plant: Plant, map: ValveMap, done: [Step]) -> Row {
   }
 }
 
-// Whether the row has the last step's note and pulses, and just the state that these steps leave.
+// Whether the row has the last step's instructions, and just the state that these steps leave.
 pub spec fn Row.shows(self, done: [Step], map: ValveMap) -> Bool {
   not done.is_empty()
-    and (@note else "") == done[done.size - 1].note
-    and @shows_pulses(done[done.size - 1])
+    and @instructs(done[done.size - 1])
     and (@still_heater is :on) == safety.is_heater_on_after(done)
     and (every name in @open_valves { map.valves.any(valve => valve.name == name) })
     and (every valve in map.valves {
@@ -123,10 +124,25 @@ pub spec fn Row.shows(self, done: [Step], map: ValveMap) -> Bool {
     }
 }
 
-// Only a step that pulses has the field, and it names just those valves.
-pub spec fn Row.shows_pulses(self, step: Step) -> Bool {
-  names = @pulsed_valves else return step.pulse.is_empty()
-  not step.pulse.is_empty() and every name: Name { names.has(name) == step.pulse.has(name) }
+// Whether the row has all that the step asks of operators and that its state doesn't show.
+pub spec fn Row.instructs(self, step: Step) -> Bool {
+  // A new field of a step won't compile until it's listed here. Those that are skipped are state.
+  Step { open: _, close: _, still_heater: _, pulse, recovered, condensation_complete, note } = step
+
+  (@note else "") == note
+    and lists_just(@pulsed_valves, pulse)
+    and lists_just(@recovered_volumes, recovered)
+    and if condensation_complete {
+      @condensation_complete == true
+    } else {
+      @condensation_complete is none
+    }
+}
+
+// Only a step that has such names has the field, and it has just those.
+pub spec fn lists_just(field: List<Name>?, names: [Name]) -> Bool {
+  shown = field else return names.is_empty()
+  not names.is_empty() and every name: Name { shown.has(name) == names.has(name) }
 }
 
 pub spec fn Row.has_pulses_closed(self) -> Bool {
