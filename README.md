@@ -88,9 +88,13 @@ The earliest faulty step is reported, whatever its danger, and within that step 
 
 `GET /reviews/:id/steps` gives `steps`, `next` and `refusal`. Each of `steps` is the state once that step is done, with names in the map's order, and has a `note` only if the step does:
 
-    {"step":2,"note":"Recover.","open_valves":["V5"],"holding_mixture":["tank","still"],"still_heater":"off"}
+    {"step":2,"note":"Recover.","recovered_volumes":["inlet","pump line"],"open_valves":["V5"],
+     "holding_mixture":["tank","still"],"still_heater":"off"}
 
-A step that pulses also has `pulsed_valves`, with each name once. They aren't among its `open_valves`. Other steps have no such field.
+Only the steps that they apply to have these fields:
+- `recovered_volumes` has the volumes to pump back into the tank before moving the step's valves, with each name once.
+- `pulsed_valves` has the valves that the step pulses, with each name once. They aren't among its `open_valves`.
+- `condensation_complete` is `true` in the step that records condensation. Wait for that before heating the still.
 
 It gives 50 steps at a time, starting at step `?from=` (1). `next` is the following page's first step, or null. A `from` that isn't one of the recipe's step numbers gets 400, and an unknown id 404. If a file is lost or damaged, and the disk has no intact copy of it, the sheet gets 503.
 
@@ -124,7 +128,8 @@ Earlier versions of the service accepted recoveries that could be refilled, or d
 **Proved** of a page of the sheet, for any two files and any first step:
 - It has at most 50 steps, in order from the one asked for, with none skipped and none unsafe. A `next` is the step after its last. That the sheet goes on to the recipe's last step, or right up to the refused one, is only tested.
 - Each step has its own note. Its open valves, its volumes holding mixture and its heater's state are just those that the review judged.
-- Each step lists just the valves that it pulses, and shows none of them as open. It has that list only if there are some.
+- Each step lists just the valves that it pulses, and shows none of them as open. It lists just the volumes that it recovers. It has each list only if there are some.
+- The step that records condensation says so, and no other has that field.
 - The page's `refusal` is the one that an upload of those files gets.
 
 **Proved** of an upload and the store, taking the store's library at its word:

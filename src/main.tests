@@ -1390,7 +1390,8 @@ test "the sheet gives the state after each step, and its note if it has one" {
       == `{"steps":[`
         + `{"step":1,"open_valves":["V1","V5"],`
         + `"holding_mixture":["tank","inlet","still","pump line"],"still_heater":"off"},`
-        + `{"step":2,"note":"Recover.","open_valves":["V5"],`
+        + `{"step":2,"note":"Recover.","recovered_volumes":["inlet","pump line"],`
+        + `"open_valves":["V5"],`
         + `"holding_mixture":["tank","still"],"still_heater":"off"},`
         + `{"step":3,"open_valves":["V4","V5"],`
         + `"holding_mixture":["tank","still"],"still_heater":"off"}`
@@ -1464,7 +1465,7 @@ test "a step may pulse, record condensation and heat the still" {
   with_server(() => {
     step = `{"pulse": ["V4"], "still_heater": "on", "condensation_complete": true}`
     expect sheet_for([step]).json_at("steps.0")
-      == `{"step":1,"open_valves":[],"pulsed_valves":["V4"],`
+      == `{"step":1,"condensation_complete":true,"open_valves":[],"pulsed_valves":["V4"],`
         + `"holding_mixture":["tank","still"],"still_heater":"on"}`
   })
 }

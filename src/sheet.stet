@@ -94,7 +94,7 @@ fn rows_of(map: ValveMap, steps: [Step], from: Size) -> List<Row> {
 
 fn row_of(plant: Plant, map: ValveMap, done: [Step]) -> Row {
   proved require not done.is_empty() and plant.is_left_by(done, map)
-  proved require safety.names_known_valves(done, map)
+  proved require safety.names_known_valves(done, map) and safety.names_known_volumes(done, map)
   claim result.step == done.size and result.shows(done, map)
 
   step = done[done.size - 1]
@@ -102,11 +102,22 @@ fn row_of(plant: Plant, map: ValveMap, done: [Step]) -> Row {
   Row {
     step: done.size,
     note: if step.note.is_empty() { none } else { step.note },
+    recovered_volumes: if step.recovered.is_empty() { none } else { recovered_in(step, map) },
+    condensation_complete: if step.condensation_complete { true } else { none },
     open_valves: plant.open.list().map(valve => map.valves[valve].name),
     pulsed_valves: if step.pulse.is_empty() { none } else { pulsed },
     holding_mixture: plant.holding.list().map(volume => map.volumes[volume]),
     still_heater: if plant.is_heater_on { :on } else { :off },
   }
+}
+
+// Returns each name once, in the map's order.
+fn recovered_in(step: Step, map: ValveMap) -> List<Name> {
+  proved require every name in step.recovered { map.volumes.has(name) }
+  claim every name: Name { result.has(name) == step.recovered.has(name) }
+
+  listed = Set.of(step.recovered)
+  map.volumes.filter(name => listed.has(name))
 }
 
 // Whether the row has the last step's instructions, and just the state that these steps leave.

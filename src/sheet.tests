@@ -20,7 +20,14 @@ test "a row has the state once its step is done, with names in the map's order" 
   holding_mixture: List<Name> = ["tank", "inlet", "still", "pump line"]
   expect page(recipe_file(steps), plant, 1).rows == [
     Row { step: 1, open_valves: ["V3", "V5"], holding_mixture, still_heater: :off },
-    Row { step: 2, note: "Wait.", open_valves: ["V5"], holding_mixture, still_heater: :on },
+    Row {
+      step: 2,
+      note: "Wait.",
+      condensation_complete: true,
+      open_valves: ["V5"],
+      holding_mixture,
+      still_heater: :on,
+    },
   ]
 }
 
@@ -28,6 +35,13 @@ test "pulsed valves are in the map's order, and only on their own step's row" {
   steps = idle_steps(50) + [`{"pulse": ["V4", "A5", "V4"]}`, `{}`]
   rows = page(recipe_file(steps), plant.replace("V5", "A5"), 50).rows
   expect rows.map(row => row.pulsed_valves) == [none, some(["V4", "A5"]), none]
+}
+
+test "recovered volumes are in the map's order, and only on their own step's row" {
+  recover = `{"close": ["V1"], "recovered": ["a line", "inlet", "a line"]}`
+  steps = idle_steps(49) + [`{"open": ["V1", "V5"]}`, recover, `{}`]
+  rows = page(recipe_file(steps), plant.replace("pump line", "a line"), 50).rows
+  expect rows.map(row => row.recovered_volumes) == [none, some(["inlet", "a line"]), none]
 }
 
 test "a page has 50 steps, and a next one only if a step is left" {

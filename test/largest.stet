@@ -130,11 +130,17 @@ fn main() {
   check(changeover.at("valves").decode<List<Text>>().size == 998, "the chain is the whole line")
 
   recovering = upload(api, recovering_recipe([`{"close": ["V1"]}`]), 201).at("id").text()
-  last = sheet(api, recovering, step_count - 49).at("steps").item(49)
+  last_page = sheet(api, recovering, step_count - 49).at("steps")
+  check(last_page.item(47).at("recovered_volumes").json() == `["998"]`, "the recovery is shown")
+  last = last_page.item(49)
   check(last.at("step").int() == step_count, "the last page ends with the last step")
   check(last.at("holding_mixture").decode<List<Text>>().size == 999, "the whole line is full")
 
   line = json.encode(List.filled_by(997, at => "{at + 2}"))
+  emptying = recovering_recipe([opening(["V997"]), "\{\"close\": [\"V1\"], \"recovered\": {line}}"])
+  emptied = sheet(api, upload(api, emptying, 201).at("id").text(), step_count).at("steps").item(0)
+  check(emptied.at("recovered_volumes").json() == line, "every recovered volume is listed")
+
   bad = upload(api, recovering_recipe(["\{\"recovered\": {line}}"]), 422)
   check(bad.at("error").text() == "bad_recovery", "the line is still open to the tank")
   check(bad.at("volumes").json() == line, "every volume is listed")
