@@ -2,31 +2,9 @@
 // checks what it answers then. README.md says how to run it.
 import exec
 import io
-import multipart
-import settings
 import tasks
 import web
-
-const plant: Str = embed "../example/valve-map.json"
-const data_folder: Literal = "tmp/full-data"
-
-fn start() -> exec.Child {
-  program = settings.program("PROGRAM") else panic("PROGRAM isn't set")
-  options = exec.Start {
-    output: :pipe,
-    error: :inherit,
-    overrides: exec.any_environment(),
-    settings: [
-      exec.EnvVar { name: "DATA", value: "{data_folder}" },
-      exec.EnvVar { name: "STET_BEHIND_PROXY", value: "http" },
-      exec.EnvVar { name: "HOSTS", value: "127.0.0.1" },
-    ],
-  }
-
-  :started(server) = exec.start(program, options) else panic("the server didn't start")
-  if Exec.stream(server, :output)?.next() is none { panic("the server didn't start") }
-  server
-}
+import ./built_server { check, data_folder, plant, start }
 
 // A safe recipe that, with the map, takes this many bytes. Each number gives a different one.
 fn recipe_of(number: Int, pair_size: Size) -> Text {
@@ -34,26 +12,8 @@ fn recipe_of(number: Int, pair_size: Size) -> Text {
   recipe + " ".repeat(pair_size - plant.size - recipe.size)
 }
 
-// Uploads come from 200 addresses in turn, so that none of them reaches its rate limit.
 fn upload(api: web.Client, number: Int, pair_size: Size) -> web.Response {
-  recipe = recipe_of(number, pair_size)
-  form = multipart.encode([
-    :file("recipe", "r.json", "", recipe),
-    :file("valve_map", "m.json", "", plant),
-  ])
-
-  request = web.Request {
-    method: "POST",
-    headers: [("x-forwarded-for", "192.0.2.{number % 200 + 1}")],
-    body: :bytes(form.content_type, form.body),
-  }
-
-  :response(response) = api.send("/reviews", request) else panic("there was no response")
-  response
-}
-
-fn check(holds: Bool, what: Str) {
-  if not holds { panic("expected that {what}") }
+  built_server.upload(api, number, recipe_of(number, pair_size))
 }
 
 // Expects room for exactly `count` reviews of this size, and then the status `refusal`.
@@ -83,8 +43,7 @@ fn fill(api: web.Client, count: Size, pair_size: Size, refusal: u16) {
 }
 
 fn main() {
-  url = settings.url("URL") else panic("URL isn't set")
-  api = web.Client { site: web.site(url) }
+  api = built_server.client()
   fill(api, 1_024, 1 << 20, 403)
   fill(api, 50_000, 512, 507)
 }

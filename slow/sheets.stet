@@ -1,0 +1,84 @@
+// Asks the built server for sheets in large stores, while files are sent again. README.md says how
+// to run it.
+import exec
+import io
+import tasks
+import web
+import ./built_server { check, data_folder, plant, start, upload }
+
+const example_safe: Str = embed "../example/safe.json"
+
+fn with_new_store<E>(scene: fn() fails E) {
+  io.remove_tree("{data_folder}")  // in case an earlier run failed
+  server = start()
+  scene()
+  check(exec.stop(server, :term, 10s) is :exited(0), "the server stops cleanly")
+  io.remove_tree("{data_folder}")
+}
+
+// Returns the new review's id.
+fn store(api: web.Client, recipe: Str, map: Str = plant, number: Int = 0) -> Text {
+  reply = upload(api, number, recipe, map)
+  check(reply.status == 201, "the review is stored")
+  reply.json().at("id").text()
+}
+
+fn store_many(
+  api: web.Client,
+  count: Size,
+  recipe_of: concurrent fn(Int) -> Text,
+  map: Str = plant,
+) {
+  _ = tasks.map_index(count, max_tasks: 16, number => store(api, recipe_of(number), map, number))
+}
+
+fn one_step(number: Int, note_size: Size) -> Text {
+  "\{\"name\": \"r{number.zero_pad(5)}\", \"steps\": [\{\"note\": \"{"x".repeat(note_size)}\"}]}"
+}
+
+// Sends this recipe and the example map again and again, for as long as `scene` takes.
+fn during_repeats<E>(api: web.Client, recipe: Str, pause: Duration, scene: fn() fails E) {
+  tasks.cancel_when(scene, () => {
+    var number = 0
+    while not tasks.is_canceled() {
+      number += 1
+      reply = tasks.uncanceled(60s, () => upload(api, number, recipe)) catch _ {
+        panic("it's sent")
+      }
+
+      check(reply.status == 200, "a repeat gets 200")
+      _ = tasks.sleep(pause)
+    }
+  })
+}
+
+// Returns the reply's status, and its `error` if it has one.
+fn ask_for_sheet(api: web.Client, id: Str) -> Text {
+  :response(reply) =
+    api.send("/reviews/{id}/steps", web.Request {}) else panic("there was no response")
+  if reply.status == 200 { "200" } else { "{reply.status} {reply.json().at("error").text()}" }
+}
+
+fn expect_sheets_in_a_row(api: web.Client, id: Str, count: Size) {
+  began = Clock.monotonic()
+  for _ in 0..count {
+    reply = ask_for_sheet(api, id)
+    check(reply == "200", "the sheet is served, but it got {reply}")
+  }
+
+  Console.print("{count} sheets took {Clock.monotonic() - began}")
+}
+
+fn in_large_store(api: web.Client) {
+  id = store(api, example_safe)
+  store_many(api, 49_000, number => one_step(number, number % 400))
+  during_repeats(api, example_safe, 100ms, () => expect_sheets_in_a_row(api, id, 100))
+
+  store_many(api, 999, number => one_step(49_000 + number, number % 400))
+  expect_sheets_in_a_row(api, id, 100)
+}
+
+fn main() {
+  api = built_server.client()
+  with_new_store(() => in_large_store(api))
+}
