@@ -44,5 +44,8 @@ pub fn upload(api: web.Client, number: Int, recipe: Str, map: Str = plant) -> we
 }
 
 pub fn check(holds: Bool, what: Str) {
-  if not holds { panic("expected that {what}") }
+  if holds { return }
+
+  Console.print("expected that {what}")
+  panic("a check failed")
 }

@@ -55,7 +55,7 @@ fn during_repeats<E>(api: web.Client, recipe: Str, pause: Duration, scene: fn() 
 // Returns the reply's status, and its `error` if it has one.
 fn ask_for_sheet(api: web.Client, id: Str) -> Text {
   :response(reply) =
-    api.send("/reviews/{id}/steps", web.Request {}) else panic("there was no response")
+    api.send("/reviews/{id}/steps", web.Request { timeout: 2m }) else panic("there was no response")
   if reply.status == 200 { "200" } else { "{reply.status} {reply.json().at("error").text()}" }
 }
 
@@ -78,7 +78,27 @@ fn in_large_store(api: web.Client) {
   expect_sheets_in_a_row(api, id, 100)
 }
 
+// No store takes longer to search. It has the most reviews and the most bytes, and its recipes are
+// all of one size, so any of them may have to be read.
+fn in_slowest_store(api: web.Client) {
+  recipe = one_step(49_999, 21_000)
+  id = store(api, recipe)
+  store_many(api, 49_999, number => one_step(number, 21_000))
+  expect_sheets_in_a_row(api, id, 10)
+
+  // However many operators ask at once, each gets the sheet or is told to try again.
+  for callers in [4, 32, 400] {
+    during_repeats(api, recipe, 100ms, () => {
+      replies = tasks.map_index(callers, _ => ask_for_sheet(api, id))
+      others = Set.of(replies.filter(reply => reply != "200" and reply != "503 unavailable"))
+      check(others.is_empty(), "a sheet is served or put off, but some got {others.keys()}")
+      Console.print("{replies.count(reply => reply == "200")} of {callers} callers got the sheet")
+    })
+  }
+}
+
 fn main() {
   api = built_server.client()
+  with_new_store(() => in_slowest_store(api))
   with_new_store(() => in_large_store(api))
 }
