@@ -21,6 +21,7 @@ None.
 - A step may list a volume in `recovered` twice, which is the same as once.
 - If a step can't recover anything for several reasons, its `message` gives the first in README.md's order, and names the first such valve or volume in the map.
 - Unknown valves are listed in the order of the steps, and within a step, those in `open`, then `close`, then `pulse`.
+- A sheet that the server is too busy to make within 25 s gets 503 `unavailable`.
 - The sheet treats an empty `note` as none.
 - A repeat gives its files new ETags, so a download that's resumed across it gets the whole file again.
 - Recipes may share a name. A new one doesn't replace an older one, which stays listed.

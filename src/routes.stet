@@ -2,6 +2,7 @@
 import error
 import json { Json }
 import multipart
+import tasks
 import server/attachments
 import server/http { Anyone, Request, Response }
 import server/rate
@@ -16,13 +17,17 @@ import ./state { database, Review }
 import ./valve_map { ValveMap }
 
 const max_upload_bytes = 2_000_000
+const time_to_give_up = 5s
 
 pub fn add_routes(edit router: http.Router<()>) {
   router.read("GET /reviews", list)
   router.read("GET /reviews/:id", show)
-  router.read("GET /reviews/:id/steps", show_steps)
   router.stream("GET /reviews/:id/recipe", download_recipe)
   router.stream("GET /reviews/:id/valve-map", download_valve_map)
+
+  // Finding a sheet's files can take seconds in a large store, and running out of CPU time
+  // gets 500. A request's 30 s are over long before this is.
+  router.with(http.Options { cpu: 60s }, group => group.read("GET /reviews/:id/steps", show_steps))
 
   // The longest review takes more than the usual 250 ms, after which it couldn't be saved.
   router.with(http.Options { max_body: max_upload_bytes, cpu: 5s }, group => {
@@ -69,10 +74,15 @@ fn show_steps(_: Anyone, request: Request, id: Str, query: StepsQuery) -> Respon
     fail error.bad_request("from must be one of the recipe's steps, 1 to {step_count}")
   }
 
-  files = archive.read_files(id)
+  // A busy server gives up with 503, just before the request's own time limit would make that
+  // a 504.
+  body = tasks.limit_waits(tasks.deadline_left() - time_to_give_up, () => {
+    files = archive.read_files(id)
 
-  // A page can have tens of megabytes of names, so it's also encoded here.
-  body = request.compute(() => json.encode(steps_reply(files, query.from)))
+    // A page can have tens of megabytes of names, so it's also encoded here.
+    request.compute(() => json.encode(steps_reply(files, query.from)))
+  })
+
   http.json(200, body)
 }
 
