@@ -7,6 +7,7 @@ import web
 import ./built_server { check, data_folder, plant, start, upload }
 
 const example_safe: Str = embed "../example/safe.json"
+const example_recovering: Str = embed "../example/recovering.json"
 
 fn with_new_store<E>(scene: fn() fails E) {
   io.remove_tree("{data_folder}")  // in case an earlier run failed
@@ -78,6 +79,18 @@ fn in_large_store(api: web.Client) {
   expect_sheets_in_a_row(api, id, 100)
 }
 
+fn with_only_anothers_copy(api: web.Client) {
+  id = store(api, example_safe)
+  for entry in io.list("{data_folder}/blobs") {
+    path: Path = "{data_folder}/blobs/{entry.name}"
+    if entry.stat.kind is :file and io.read(path).starts_with(plant) { io.remove(path) }
+  }
+
+  _ = store(api, example_recovering)
+  store_many(api, 5_000, number => one_step(number, 0), plant + " ")
+  during_repeats(api, example_recovering, 100ms, () => expect_sheets_in_a_row(api, id, 300))
+}
+
 // No store takes longer to search. It has the most reviews and the most bytes, and its recipes are
 // all of one size, so any of them may have to be read.
 fn in_slowest_store(api: web.Client) {
@@ -99,6 +112,7 @@ fn in_slowest_store(api: web.Client) {
 
 fn main() {
   api = built_server.client()
-  with_new_store(() => in_slowest_store(api))
+  with_new_store(() => with_only_anothers_copy(api))
   with_new_store(() => in_large_store(api))
+  with_new_store(() => in_slowest_store(api))
 }

@@ -1633,6 +1633,37 @@ test "a sheet is still right if a lost file has an intact copy in another review
   })
 }
 
+// Asks for a sheet, and does `meanwhile` while the server is held up reading the file at this path.
+fn held_up_sheet(id: Str, path: Str, meanwhile: concurrent fn()) -> Reply {
+  set_disk_fault(:stalled(path))
+  (sheet, _) = tasks.all(
+    () => sheet_of(id),
+    () => {
+      wait(1s)
+      meanwhile()
+      wait(5s)  // Any copies that were replaced are deleted.
+      set_disk_fault(:ok)
+    },
+  )
+
+  sheet
+}
+
+test "a sheet is served from another review's copy, though that review is sent again meanwhile" {
+  with_server(() => {
+    id = upload(example_safe, example_map).text_at("id")
+    sheet = sheet_of(id).body
+    remove_file(path_holding(example_map))
+    expect upload(example_recovering, example_map).status() == 201
+
+    reply = held_up_sheet(id, path_holding(example_safe), () => {
+      expect upload(example_recovering, example_map).status() == 200
+    })
+
+    expect reply.body == sheet
+  })
+}
+
 test "operators can read a sheet while engineers send its files again" {
   with_server(() => {
     id = upload(recovering_recipe()).text_at("id")
