@@ -89,6 +89,7 @@ fn with_only_anothers_copy(api: web.Client) {
   _ = store(api, example_recovering)
   store_many(api, 5_000, number => one_step(number, 0), plant + " ")
   during_repeats(api, example_recovering, 100ms, () => expect_sheets_in_a_row(api, id, 300))
+  during_repeats(api, example_recovering, 0s, () => expect_sheets_in_a_row(api, id, 100))
 }
 
 // No store takes longer to search. It has the most reviews and the most bytes, and its recipes are
@@ -98,6 +99,9 @@ fn in_slowest_store(api: web.Client) {
   id = store(api, recipe)
   store_many(api, 49_999, number => one_step(number, 21_000))
   expect_sheets_in_a_row(api, id, 10)
+
+  // Each copy is replaced in far less time than it takes to find one.
+  during_repeats(api, recipe, 0s, () => expect_sheets_in_a_row(api, id, 10))
 
   // However many operators ask at once, each gets the sheet or is told to try again.
   for callers in [4, 32, 400] {

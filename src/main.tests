@@ -1216,13 +1216,15 @@ test "whatever fails, a repeat is told of a review only once it's safely stored"
   })
 }
 
-// Returns the path of the file on the server's disk that holds this upload.
-fn path_holding(upload: Str) -> Text {
-  paths = main_host().edit_disk(disk => {
+// Returns the paths of the files on the server's disk that hold this upload.
+fn paths_holding(upload: Str) -> List<Text> {
+  main_host().edit_disk(disk => {
     disk.files.filter_map((path, held) => if held.starts_with(upload) { some(path) } else { none })
   })
+}
 
-  [path] = paths else panic("the upload is stored once")
+fn path_holding(upload: Str) -> Text {
+  [path] = paths_holding(upload) else panic("the upload is stored once")
   path
 }
 
@@ -1636,12 +1638,16 @@ test "a sheet is still right if a lost file has an intact copy in another review
 // Asks for a sheet, and does `meanwhile` while the server is held up reading the file at this path.
 fn held_up_sheet(id: Str, path: Str, meanwhile: concurrent fn()) -> Reply {
   set_disk_fault(:stalled(path))
-  (sheet, _) = tasks.all(
+  (sheet, _, _) = tasks.all(
     () => sheet_of(id),
     () => {
       wait(1s)
       meanwhile()
-      wait(5s)  // Any copies that were replaced are deleted.
+    },
+
+    // By then, any copies that were replaced are deleted. Calls to the sheet's core have to wait.
+    () => {
+      wait(6s)
       set_disk_fault(:ok)
     },
   )
@@ -1661,6 +1667,73 @@ test "a sheet is served from another review's copy, though that review is sent a
     })
 
     expect reply.body == sheet
+  })
+}
+
+// Two recipes and two maps make four reviews, so each file is stored twice.
+type Pair = Int where 0 <= it < 4
+
+fn files_of(pair: Pair) -> (Text, Text) {
+  (safe_recipe(pair / 2), plant.replace("V5", "V{5 + pair % 2}"))
+}
+
+fn upload_pair(pair: Pair) -> Reply {
+  (recipe, map) = files_of(pair)
+  upload(recipe, map)
+}
+
+test "whatever is lost or being uploaded, a sheet is served if the disk has copies of its files" (
+  asked_for: Pair,
+  loses_recipe: Pair?,
+  loses_map: Pair?,
+  repeats: [Pair?; 4],
+) {
+  with_server(() => {
+    // The search for a sheet's files gets held up at this one.
+    expect upload(safe_recipe(9), example_map).status() == 201
+    obstacle = path_holding(safe_recipe(9))
+
+    var ids = List<Text>()
+    for pair in 0..4 {
+      (recipe, map) = files_of(pair)
+      earlier = paths_holding(recipe) + paths_holding(map)
+      ids.push(upload_pair(pair).text_at("id"))
+      for (file, loser) in [(recipe, loses_recipe), (map, loses_map)] {
+        if loser != pair { continue }
+        for path in paths_holding(file) {
+          if not earlier.has(path) { remove_file(path) }
+        }
+      }
+    }
+
+    sheet = sheet_of(ids[asked_for])
+    reply = held_up_sheet(ids[asked_for], obstacle, () => {
+      _ = tasks.map(repeats, repeat => {
+        if repeat is some(pair) { expect upload_pair(pair).status() == 200 }
+      })
+    })
+
+    expect sheet.status() == 200 and reply.body == sheet.body
+  })
+}
+
+test "operators can read a sheet from another review's copy while engineers send that again" {
+  with_server(() => {
+    id = upload(safe_recipe()).text_at("id")
+    sheet = sheet_of(id).body
+    remove_file(path_holding(plant))
+    expect upload(recovering_recipe()).status() == 201
+    simulate(only: [], () => {
+      _ = tasks.map_index(4, number => {
+        for _ in 0..3 {
+          if number < 2 {
+            expect upload(recovering_recipe()).status() == 200
+          } else {
+            expect sheet_of(id).body == sheet
+          }
+        }
+      })
+    })
   })
 }
 
