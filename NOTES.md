@@ -12,7 +12,7 @@ None.
 6. Only accepted recipes are stored, and operators get the very recipe and valve map that were reviewed, which never change or go missing. Whatever is uploaded later, every field of a stored review and both of its files stay as they were, even if it would now be rejected.
 7. An upload gets 200 or 201 only once its files are safely stored, even if an earlier copy was lost. The one exception is a repeat on a full disk.
 8. The operators' sheet shows the very state that the review judges, and never an unsafe step. Each of its pages has the refusal that the review's files would get today. It shows just the valves that each step pulses, the volumes that each step recovers, and the step that records condensation.
-9. A sheet is made only from the very bytes that were reviewed. It may be served from another review's intact copy of them, and gets 503 if the disk has none.
+9. A sheet is made only from the very bytes that were reviewed. In any store within the limits, it's served if the disk has intact copies of them, even in other reviews, and the server isn't too busy, whatever is being uploaded. If the disk has none, and no upload of them is being stored meanwhile, it gets 503.
 
 ## Other rules
 - A recipe needs at least one step, and a map can't list a volume or a valve twice, or name a volume that it doesn't list.

@@ -5,6 +5,7 @@ import io
 import sha256
 import server/attachments
 import server/rules
+import ./handover { Offer, Search }
 import ./review { Accepted }
 import ./state { database, Review, State }
 
@@ -34,6 +35,9 @@ pub fn save(accepted: Accepted) -> Saved {
   }
 
   id = id_of(accepted)
+
+  // Until this returns, sheets can get the files from here, since their copies may be replaced.
+  _offers = (Offer(accepted.recipe_file), Offer(accepted.map_file))
 
   contents: [[u8]; 2] = [accepted.recipe_file, accepted.map_file]
   attachments.create_many(
@@ -75,7 +79,7 @@ pub fn find(id: Str) -> Review? { database.state().reviews.get(id) }
 // A review's two files, as they were uploaded.
 pub data Files { recipe: List<u8>, valve_map: List<u8> }
 
-// Fails with 503 unless the disk has an intact copy of both files.
+// Fails with 503 unless each file has an intact copy on the disk, or is being stored again.
 pub fn read_files(id: Str) -> Files {
   claim if succeeds {
     last find(id) returned some(review)
@@ -83,25 +87,26 @@ pub fn read_files(id: Str) -> Files {
       and codec.hex(sha256.sha256(result.valve_map)) == review.valve_map.sha256
   }
 
+  review = error.found(find(id))
+  (recipe_search, map_search) = (Search(review.recipe.sha256), Search(review.valve_map.sha256))
   folder: Path = "{database.upload_folder().path}/blobs"
-  loop {
-    review = error.found(find(id))
-    entries = io.list(folder) catch _ { fail error.unavailable("the stored files can't be listed") }
-    if read_copy(review.recipe, folder, entries) is some(recipe)
-        and read_copy(review.valve_map, folder, entries) is some(valve_map) {
-      return Files { recipe, valve_map }
-    }
-
-    // A repeated upload may have replaced these copies since they were listed.
-    if find(id) == review { fail error.unavailable("a stored file is lost or damaged") }
+  entries = io.list(folder) catch _ { fail error.unavailable("the stored files can't be listed") }
+  Files {
+    recipe: read_copy(review.recipe, folder, entries, recipe_search),
+    valve_map: read_copy(review.valve_map, folder, entries, map_search),
   }
 }
 
 // `attachments` can only send a file to a client, and keeps its name on the disk private. So this
 // looks for it by its size and hash. A copy has the upload, then 4 bytes for each 64 KiB of that,
 // and then 16 more.
-fn read_copy(file: attachments.File, folder: Path, entries: [io.Entry]) -> List<u8>? {
-  claim if result is some(contents) { codec.hex(sha256.sha256(contents)) == file.sha256 }
+fn read_copy(
+  file: attachments.File,
+  folder: Path,
+  entries: [io.Entry],
+  search: Search,
+) -> List<u8> {
+  claim if succeeds { codec.hex(sha256.sha256(result)) == file.sha256 }
 
   size = file.blob.size
   stored_size = size + 4 * size.ceil_div(65_536) + 16
@@ -114,7 +119,12 @@ fn read_copy(file: attachments.File, folder: Path, entries: [io.Entry]) -> List<
     if codec.hex(sha256.sha256(contents)) == file.sha256 { return contents }
   }
 
-  none
+  // A repeat may have replaced a copy since the folder was listed.
+  if search.received() is some(contents) and codec.hex(sha256.sha256(contents)) == file.sha256 {
+    return contents
+  }
+
+  fail error.unavailable("a stored file is lost or damaged")
 }
 
 // A repeat's files take the place of the stored copies, which the disk may have lost or damaged.

@@ -10,6 +10,7 @@ import server/config
 import server/http
 import server/saved_state
 import ./archive
+import ./handover { Handover }
 import ./routes
 import ./state { database }
 
@@ -57,7 +58,8 @@ fn serve(quota: attachments.Options) {
 
   // Check the settings first, since opening the data may upgrade it, and that can't be undone.
   http_config.validate(host)
-  with saved_state.Store = database.open(saved_state.Options { files: quota }) {
+  with saved_state.Store = database.open(saved_state.Options { files: quota }),
+      Handover = handover.Desk.new() {
     cores.each(config.core_count(port), _ => {
       http.serve(
         host,

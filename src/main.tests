@@ -1670,6 +1670,26 @@ test "a sheet is served from another review's copy, though that review is sent a
   })
 }
 
+test "a sheet is served from an upload that began before it, and is still being stored" {
+  with_server(() => {
+    id = upload(safe_recipe()).text_at("id")
+    sheet = sheet_of(id).body
+    remove_file(path_holding(plant))
+
+    set_disk_fault(:slow(2s))
+    (again, reply) = tasks.all(
+      () => upload(safe_recipe()),
+      () => {
+        wait(1s)
+        expect paths_holding(plant).is_empty()
+        sheet_of(id)
+      },
+    )
+
+    expect again.status() == 200 and reply.body == sheet
+  })
+}
+
 // Two recipes and two maps make four reviews, so each file is stored twice.
 type Pair = Int where 0 <= it < 4
 
