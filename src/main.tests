@@ -1612,6 +1612,23 @@ test "an older review's sheet stops before an unsafe changeover too" {
   })
 }
 
+fn expect_file_lost(reply: Reply) {
+  expect reply.status() == 503 and reply.text_at("error") == "file_lost"
+  expect reply.text_at("message").contains("Upload the same two files again")
+}
+
+test "a sheet whose file is lost says to send the files again, and is served once they are" {
+  with_server(() => {
+    id = upload(example_safe, example_map).text_at("id")
+    remove_file(path_holding(example_map))
+    expect_file_lost(sheet_of(id))
+    expect anonymous().get("/reviews/{id}/valve-map").text_at("error") == "unavailable"
+
+    expect upload(example_safe, example_map).status() == 200
+    expect sheet_of(id).status() == 200
+  })
+}
+
 test "a sheet gets 503 once either file is lost or changed, though another review's is as long" {
   (hit, mishap) = (each(safe_recipe(1), Text(plant)), each(Mishap.lost, Mishap.flipped_at(30)))
   other_map = plant.replace("V5", "V6")
