@@ -1286,7 +1286,7 @@ test "whatever befalls a stored file, operators can get it once it's been sent a
     // A sheet is only made from the very files that were reviewed.
     is_intact =
       read_file_bytes(path) is some(held) and held.size == stored_size and held.starts_with(hit)
-    expect sheet_of(id).status() == if is_intact { 200 } else { 503 }
+    if is_intact { expect sheet_of(id).status() == 200 } else { expect_file_lost(sheet_of(id)) }
 
     again = upload(recipe, map)
     expect again.status() == 200 and again.body == first.body and serves(id, recipe, map)
@@ -1629,6 +1629,35 @@ test "a sheet whose file is lost says to send the files again, and is served onc
   })
 }
 
+test "a sheet's files are lost if their whole folder is" {
+  with_server(() => {
+    id = upload(safe_recipe()).text_at("id")
+    main_host().edit_disk(disk => {
+      disk.files.retain((path, _) => not path.starts_with("data/blobs"))
+      disk.folders.retain((path, _) => not path.starts_with("data/blobs"))
+    })
+
+    expect_file_lost(sheet_of(id))
+  })
+}
+
+test "a sheet that takes too long says to try again, and not that a file is lost" {
+  with_server(() => {
+    id = upload(safe_recipe()).text_at("id")
+    set_disk_fault(:stalled(path_holding(each(safe_recipe(), Text(plant)))))
+    (reply, _) = tasks.all(
+      () => anonymous().with_timeout(1m).get("/reviews/{id}/steps"),
+      () => {
+        wait(26s)
+        set_disk_fault(:ok)
+      },
+    )
+
+    expect reply.status() == 503 and reply.text_at("error") == "unavailable"
+    expect sheet_of(id).status() == 200
+  })
+}
+
 test "a sheet gets 503 once either file is lost or changed, though another review's is as long" {
   (hit, mishap) = (each(safe_recipe(1), Text(plant)), each(Mishap.lost, Mishap.flipped_at(30)))
   other_map = plant.replace("V5", "V6")
@@ -1636,7 +1665,7 @@ test "a sheet gets 503 once either file is lost or changed, though another revie
     id = upload(safe_recipe(1)).text_at("id")
     other_id = upload(safe_recipe(2), other_map).text_at("id")
     befall(path_holding(hit), mishap, path_holding(other_map))
-    expect sheet_of(id).status() == 503 and sheet_of(id).text_at("error") == "unavailable"
+    expect_file_lost(sheet_of(id))
     expect sheet_of(other_id).status() == 200
   })
 }
