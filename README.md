@@ -9,7 +9,7 @@ An HTTP service that reviews a dilution refrigerator's cooldown recipe against t
 - A recipe is judged against the map that comes with it, so operators must check that the map is true of their plant.
 - Operators must pump a recovery's volumes empty before they move that step's valves, in any order, and keep the pump running until those volumes are shut off. The review checks only that the valves allow it, and can't tell that the pumping is finished.
 - A repeat of an accepted upload gets 200 on a full disk, without being stored afresh, so it doesn't mend a file that the disk has lost.
-- A sheet finds its two files by searching the stored ones for their hashes. That takes up to about a second in a full store, and an intact copy in another review stands in for one that's lost.
+- A sheet finds its two files by searching the stored ones for their hashes. That takes about 0.3 s with 50,000 reviews, or up to about 2 s if their recipes are all of one size and fill the store, and an intact copy in another review stands in for one that's lost.
 
 ## Running it
 
@@ -96,7 +96,7 @@ Only the steps that they apply to have these fields:
 - `pulsed_valves` has the valves that the step pulses, with each name once. They aren't among its `open_valves`.
 - `condensation_complete` is `true` in the step that records condensation. Wait for that before heating the still.
 
-It gives 50 steps at a time, starting at step `?from=` (1). `next` is the following page's first step, or null. A `from` that isn't one of the recipe's step numbers gets 400, and an unknown id 404. If a file is lost or damaged, and the disk has no intact copy of it, the sheet gets 503.
+It gives 50 steps at a time, starting at step `?from=` (1). `next` is the following page's first step, or null. A `from` that isn't one of the recipe's step numbers gets 400, and an unknown id 404. If a file is lost or damaged, and the disk has no intact copy of it, the sheet gets 503 `file_lost` until someone uploads the same two files again. A server that's too busy answers 503 `unavailable`, so try again.
 
 On every page, `refusal` is the body that uploading the review's files would be refused with today, or null if they pass. The sheet stops before the refused step, so later pages have no steps.
 
@@ -146,7 +146,7 @@ Earlier versions of the service accepted recoveries that could be refilled, or d
 - Reading the form, and what the JSON reader refuses: bad syntax, unknown or repeated fields, and names that are empty or too long.
 - That a rejection's chain is a shortest one.
 - That unknown and badly recovered volumes are listed once each, in the recipe's order, and that a sheet's names are listed once each, in the map's order.
-- The sheet's route: reading `from`, finding the files, writing the JSON, and its 400, 404 and 503.
+- The sheet's route: reading `from`, finding the files whatever is being uploaded, writing the JSON, and its 400, 404 and two kinds of 503.
 - Every `message`, the `error` of a 400, and whether an accepted upload gets 200 or 201, and with what body.
 - How ids are made, listing, and that downloads give the reviewed files, through crashes, disk faults and simultaneous uploads.
 - That a file which the disk has lost or damaged is never served as whole, and that sending it again mends it.
@@ -156,3 +156,5 @@ Earlier versions of the service accepted recoveries that could be refilled, or d
 
       stet build
       PROGRAM=tmp/main PORT=8095 URL=http://127.0.0.1:8095 stet run slow/full.stet
+
+- That sheets are served in the largest stores, during repeats, and that a crowd gets 200 or 503 and never 500. That takes about four minutes, so run slow/sheets.stet in the same way.

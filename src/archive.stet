@@ -90,7 +90,11 @@ pub fn read_files(id: Str) -> Files {
   review = error.found(find(id))
   (recipe_search, map_search) = (Search(review.recipe.sha256), Search(review.valve_map.sha256))
   folder: Path = "{database.upload_folder().path}/blobs"
-  entries = io.list(folder) catch _ { fail error.unavailable("the stored files can't be listed") }
+  entries = io.list(folder) catch e {
+    if e.reason is not :missing { fail error.unavailable("the stored files can't be listed") }
+    []
+  }
+
   Files {
     recipe: read_copy(review.recipe, folder, entries, recipe_search),
     valve_map: read_copy(review.valve_map, folder, entries, map_search),
@@ -113,8 +117,15 @@ fn read_copy(
   for entry in entries {
     if entry.stat.size != stored_size { continue }
 
-    // One that can't be read may be another review's.
-    var contents = io.read("{folder}/{entry.name}", stored_size) catch _ { continue }
+    var contents = io.read("{folder}/{entry.name}", stored_size) catch e {
+      // A busy server hasn't shown that anything is lost. Otherwise this copy is of no use.
+      if e.reason.is_transient() or e.reason is :canceled {
+        fail error.unavailable("a stored file can't be read for now")
+      }
+
+      continue
+    }
+
     contents.truncate(size)
     if codec.hex(sha256.sha256(contents)) == file.sha256 { return contents }
   }
@@ -124,7 +135,10 @@ fn read_copy(
     return contents
   }
 
-  fail error.unavailable("a stored file is lost or damaged")
+  fail error.with_client_message(
+    error.new_with_cause(503, "a stored file is lost or damaged", :damaged, code: "file_lost"),
+    "A file of this review is lost or damaged. Upload the same two files again to mend it.",
+  )
 }
 
 // A repeat's files take the place of the stored copies, which the disk may have lost or damaged.
