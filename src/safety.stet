@@ -440,11 +440,9 @@ pub proof fn no_order_refills(
 
   spec done = steps[..at + 1]
   prove is_last_step_safe(done, map) and not is_badly_recovered(done, volume, map)
-  prove done[..done.size - 1] == steps[..at]
   prove may_be_joined_during(done, source, volume, map)
   tank_side_is_sealed(done, source, volume, map)
   if source == map.mixture_tank or not is_recovered(done, source, map) {
-    prove not is_badly_recovered(done, source, map)
     stays_open_to_tank(done, source, map)
   }
 }

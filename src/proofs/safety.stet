@@ -177,7 +177,6 @@ proof fn trail_keeps_side(
   if at > 0 {
     trail_keeps_side(done, trail, at - 1, from, to, map)
     valve_keeps_side(done, trail.valves[at - 1], trail.volumes[at - 1], trail.volumes[at], map)
-    valve_keeps_side(done, trail.valves[at - 1], trail.volumes[at], trail.volumes[at - 1], map)
   }
 }
 
@@ -190,7 +189,6 @@ proof fn valve_keeps_side(done: [Step], valve: Size, from: Size, to: Size, map: 
 
   spec earlier = done[..done.size - 1]
   if is_on_tank_side(done, from, map) {
-    prove is_open_after(earlier, map.valves[valve].name)
     prove every trail: Trail {
       if trail.leads(map.mixture_tank, from, map)
           and every passed in trail.valves { is_open_after(earlier, map.valves[passed].name) } {
