@@ -116,7 +116,7 @@ Earlier versions of the service accepted recoveries that could be refilled, or d
   - The heater is off at every step before the one that records condensation.
   - It names only valves and volumes that are in the map. If it doesn't, the refusal lists all of the unknown valves, or else all of the unknown volumes, and no others.
 - Whichever of an accepted step's valves have moved, nothing that could refill a volume that it recovers is open to that volume. The still never is. Any other volume is either recovered with it, or is open to the tank throughout the step.
-- An accepted recipe never lets mixture get to the exhaust, however many steps that would take and in whatever order the valves move or are pulsed.
+- If its recoveries are pumped as Limits says, an accepted recipe never lets mixture get to the exhaust, however many steps that would take and in whatever order the valves move or are pulsed.
 - Only a valid recovery empties a volume. Once a step is done, no open valve joins an empty volume to one that holds mixture.
 - A step changes only the valves that it mentions, and leaves those as it says. A pulsed valve is closed once its step is done, and until a later step opens it.
 - A recipe that's rejected as unsafe really is unsafe at the step given, and at no earlier one. Of that step's dangers, it gets the first in the order under Routes.
@@ -140,7 +140,7 @@ Earlier versions of the service accepted recoveries that could be refilled, or d
 
 **Checked by the compiler:** apart from the store's own opening and upkeep, only the code that stores an accepted upload (`archive.save`) can change the store, or write or remove a file.
 
-**Checked at run time,** on every write, and not proved: a review's id was made from the two files that it holds, in order, and a stored file is only replaced by a copy with the same hash. So a review that mixes two uploads' files, or swaps its own, isn't saved. This rests on 128 bits of SHA-256. Each time a sheet is asked for, the files that are read for it are checked against the review's hashes.
+**Checked at run time,** on every write, and not proved: a review's id was made from the two files that it holds, in order, and a stored file is only replaced by a copy with the same hash. So a review that mixes two uploads' files, or swaps its own, isn't saved. This rests on 128 bits of SHA-256. Each time a sheet is asked for, the files that are read for it, or that an upload hands to it, are checked against the review's hashes.
 
 **Only tested:**
 - Reading the form, and what the JSON reader refuses: bad syntax, unknown or repeated fields, and names that are empty or too long.
