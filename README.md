@@ -9,7 +9,7 @@ An HTTP service that reviews a dilution refrigerator's cooldown recipe against t
 - A recipe is judged against the map that comes with it, so operators must check that the map is true of their plant.
 - Operators must pump a recovery's volumes empty before they move that step's valves, in any order, and keep the pump running until those volumes are shut off. The review checks only that the valves allow it, and can't tell that the pumping is finished.
 - A repeat of an accepted upload gets 200 on a full disk, without being stored afresh, so it doesn't mend a file that the disk has lost.
-- A sheet finds its two files by searching the stored ones for their hashes. That takes about 0.3 s with 50,000 reviews, or up to about 2 s if their recipes are all of one size and fill the store, and an intact copy in another review stands in for one that's lost.
+- A sheet finds its two files by searching the stored ones for their hashes. That takes about 0.3 s with 50,000 reviews, or up to about 3 s if their recipes are all of one size and fill the store, and an intact copy in another review stands in for one that's lost.
 
 ## Running it
 
