@@ -102,7 +102,7 @@ On every page, `refusal` is the body that uploading the review's files would be 
 
 ## Older reviews
 
-Earlier versions of the service accepted recoveries that could be refilled, or didn't follow trapped mixture at all, and the first ones judged only the state after each step. The reviews that they stored stay listed, with their files, even if they'd now be refused. The list doesn't mark them, so **before following a review, check that its sheet's `refusal` is null.** Sending such a review's files again gets the 422 and leaves the review as it is, so it doesn't mend a file that the disk has lost.
+Earlier versions of the service accepted recoveries that could be refilled, or didn't follow trapped mixture at all, and the first ones judged only the state after each step. The reviews that they stored stay listed, with their files, even if they'd now be refused. The list doesn't mark them, so **before following a review, check that its sheet's `refusal` is null.** Sending such a review's files again gets the 422 and leaves the review as it is, so it doesn't mend a file that the disk has lost. Such a review's sheet goes on getting `file_lost`, though that reply says to upload again.
 
 ## What's proved, and what's tested
 
