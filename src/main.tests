@@ -10,7 +10,6 @@ import server/scenarios {
 import ./samples { plant, recipe_file }
 import ./small_plants { Pipe, Place, distance_to_exhaust, map_file, places_in_map, spread_fully }
 
-const example_map: Str = embed "../example/valve-map.json"
 const example_safe: Str = embed "../example/safe.json"
 const example_recovering: Str = embed "../example/recovering.json"
 const example_leaky: Str = embed "../example/leaky.json"
@@ -168,7 +167,7 @@ const trapping_refusal = `{"error":"trapped_mixture",`
 
 test "a line that's filled, shut off and pumped out is rejected, and nothing is stored" {
   with_server(() => {
-    reply = upload(trapping_recipe(), example_map)
+    reply = upload(trapping_recipe())
     expect reply.status() == 422 and reply.body == trapping_refusal
     expect stored_count() == 0 and count_writes_containing("Cooldown") == 0
   })
@@ -222,9 +221,7 @@ fn recovering_recipe() -> Text {
 }
 
 test "a line that's been recovered may be pumped out" {
-  with_server(() => {
-    expect upload(recovering_recipe(), example_map).status() == 201
-  })
+  with_server(() => { expect upload(recovering_recipe()).status() == 201 })
 }
 
 test "a recovered volume may be filled again, and that later step is the one that's named" {
@@ -311,10 +308,10 @@ test "a pulsed valve stays closed, where one that's opened would leak later" {
     `{"open": ["V1"]}`,
   ])
   with_server(() => {
-    reply = upload(burp, example_map)
+    reply = upload(burp)
     expect reply.status() == 201 and reply.int_at("step_count") == 3
 
-    leak = upload(burp.replace("pulse", "open"), example_map)
+    leak = upload(burp.replace("pulse", "open"))
     expect leak.text_at("error") == "mixture_to_exhaust" and leak.int_at("step") == 3
   })
 }
@@ -373,7 +370,7 @@ fn refilling_recipe() -> Text {
 
 // Expects step 2 to be refused for recovering these volumes, and the message to name the culprit.
 fn expect_refill(recipe: Str, volumes: Str, culprit: Str) {
-  reply = upload(recipe, example_map)
+  reply = upload(recipe)
   expect reply.status() == 422 and reply.text_at("error") == "bad_recovery"
   expect reply.int_at("step") == 2 and reply.json_at("valves") == "[]"
   expect reply.json_at("volumes") == volumes and reply.text_at("message").contains(culprit)
@@ -441,7 +438,7 @@ test "a recovery that no order of moves can undo is accepted" {
   ]
 
   with_server(() => {
-    for recipe in recipes { expect upload(recipe, example_map).status() == 201 }
+    for recipe in recipes { expect upload(recipe).status() == 201 }
   })
 }
 
@@ -472,10 +469,10 @@ test "a malformed pulse is refused, and so is one of an unknown valve" {
 
 test "the examples get the replies that README.md shows" {
   with_server(() => {
-    expect upload(example_safe, example_map).status() == 201
-    expect upload(example_recovering, example_map).status() == 201
+    expect upload(example_safe).status() == 201
+    expect upload(example_recovering).status() == 201
 
-    leak = upload(example_leaky, example_map)
+    leak = upload(example_leaky)
     expect leak.status() == 422
     expect leak.body
       == `{"error":"mixture_to_exhaust",`
@@ -1361,22 +1358,22 @@ fn expect_only_older_review() {
 test "an older review that would now be rejected stays as it is, though its files get 422" {
   with_older_data(() => {
     expect_only_older_review()
-    expect serves(older_id, hasty_recipe(), example_map)
+    expect serves(older_id, hasty_recipe())
 
-    expect_hasty_rejection(upload(hasty_recipe(), example_map))
+    expect_hasty_rejection(upload(hasty_recipe()))
     wait(1h)
     power_loss()
     start([])
 
     expect_only_older_review()
-    expect serves(older_id, hasty_recipe(), example_map)
+    expect serves(older_id, hasty_recipe())
   })
 }
 
 test "an older review that would now be rejected isn't mended by sending its files again" {
   with_older_data(() => {
     remove_file(path_holding(hasty_recipe()))
-    expect_hasty_rejection(upload(hasty_recipe(), example_map))
+    expect_hasty_rejection(upload(hasty_recipe()))
     expect_only_older_review()
     expect anonymous().get("/reviews/{older_id}/recipe").status() == 503
   })
@@ -1386,7 +1383,7 @@ fn sheet_of(id: Str, query: Str = "") -> Reply { anonymous().get("/reviews/{id}/
 
 test "the sheet gives the state after each step, and its note if it has one" {
   with_server(() => {
-    sheet = sheet_of(upload(recovering_recipe(), example_map).text_at("id"))
+    sheet = sheet_of(upload(recovering_recipe()).text_at("id"))
     expect sheet.status() == 200 and sheet.header("content-type") == "application/json"
     expect sheet.body
       == `{"steps":[`
@@ -1403,7 +1400,7 @@ test "the sheet gives the state after each step, and its note if it has one" {
 
 // Uploads a safe recipe with the example map, and returns its sheet.
 fn sheet_for(steps: [Str]) -> Reply {
-  reply = upload(recipe_file(steps), example_map)
+  reply = upload(recipe_file(steps))
   expect reply.status() == 201
   sheet_of(reply.text_at("id"))
 }
@@ -1451,7 +1448,7 @@ test "a recovered line may be burped, and its sheet is the same after a restart"
       `{"pulse": ["V4"]}`,
       `{"open": ["V2"]}`,
     ])
-    reply = upload(recipe, example_map)
+    reply = upload(recipe)
     expect reply.status() == 201
     sheet = sheet_of(reply.text_at("id"))
     expect sheet.json_at("steps.2")
@@ -1495,7 +1492,7 @@ test "the sheet says what a step recovers, and which step records condensation" 
 
 test "the safe example's sheet ends with the mixture circulating" {
   with_server(() => {
-    expect sheet_of(upload(example_safe, example_map).text_at("id")).json_at("steps.4")
+    expect sheet_of(upload(example_safe).text_at("id")).json_at("steps.4")
       == `{"step":5,"note":"Circulate.","open_valves":["V2","V3","V5"],`
         + `"holding_mixture":["tank","inlet","still","pump line"],"still_heater":"on"}`
   })
@@ -1503,7 +1500,7 @@ test "the safe example's sheet ends with the mixture circulating" {
 
 test "the sheet has 50 steps at a time, from any of the recipe's steps and no others" {
   with_server(() => {
-    id = upload(recipe_file(List.filled(120, `{}`)), example_map).text_at("id")
+    id = upload(recipe_file(List.filled(120, `{}`))).text_at("id")
     for (query, first, last, next) in [
       ("", 1, 50, "51"),
       ("?from=51", 51, 100, "101"),
@@ -1534,7 +1531,7 @@ fn expect_trapping_review() {
     .put("accepted_at", "2027-01-07T15:03:29.215Z")
     .finish()
   expect anonymous().get("/reviews").json_at("reviews") == "[{review}]"
-  expect serves(trapping_id, trapping_recipe(), example_map)
+  expect serves(trapping_id, trapping_recipe())
 
   filled = `"holding_mixture":["tank","inlet","still","pump line"],"still_heater":"off"}`
   ending = `],"next":null,"refusal":` + trapping_refusal + "}"
@@ -1552,7 +1549,7 @@ test "an older review that traps mixture stays, and its sheet stops short with t
   with_data(trapping_data, () => {
     expect_trapping_review()
 
-    again = upload(trapping_recipe(), example_map)
+    again = upload(trapping_recipe())
     expect again.status() == 422 and again.body == trapping_refusal
     wait(1h)
     power_loss()
@@ -1570,15 +1567,15 @@ const refilling_id = "a708606dc3d2e8bed5e9518048dd2d2d"
 
 test "an older review that refills a line stays, and its sheet stops short with today's refusal" {
   with_data(refilling_data, () => {
-    again = upload(refilling_recipe(), example_map)
+    again = upload(refilling_recipe())
     expect again.status() == 422 and again.text_at("error") == "bad_recovery"
 
     listing = anonymous().get("/reviews")
     expect listing.int_at("reviews.size") == 2
     expect listing.text_at("reviews.0.id") == refilling_id
       and listing.text_at("reviews.1.id") == example_safe_id
-    expect serves(refilling_id, refilling_recipe(), example_map)
-    expect serves(example_safe_id, example_safe, example_map)
+    expect serves(refilling_id, refilling_recipe())
+    expect serves(example_safe_id, example_safe)
 
     expect sheet_of(refilling_id).body
       == `{"steps":[{"step":1,"open_valves":["V1"],`
@@ -1608,7 +1605,7 @@ test "an older review's sheet stops before an unsafe changeover too" {
   with_older_data(() => {
     sheet = sheet_of(older_id)
     expect sheet.int_at("steps.size") == 1 and sheet.json_at("next") == "null"
-    expect sheet.json_at("refusal") == upload(hasty_recipe(), example_map).body
+    expect sheet.json_at("refusal") == upload(hasty_recipe()).body
   })
 }
 
@@ -1619,12 +1616,12 @@ fn expect_file_lost(reply: Reply) {
 
 test "a sheet whose file is lost says to send the files again, and is served once they are" {
   with_server(() => {
-    id = upload(example_safe, example_map).text_at("id")
-    remove_file(path_holding(example_map))
+    id = upload(example_safe).text_at("id")
+    remove_file(path_holding(plant))
     expect_file_lost(sheet_of(id))
     expect anonymous().get("/reviews/{id}/valve-map").text_at("error") == "unavailable"
 
-    expect upload(example_safe, example_map).status() == 200
+    expect upload(example_safe).status() == 200
     expect sheet_of(id).status() == 200
   })
 }
@@ -1703,13 +1700,13 @@ fn held_up_sheet(id: Str, path: Str, meanwhile: concurrent fn()) -> Reply {
 
 test "a sheet is served from another review's copy, though that review is sent again meanwhile" {
   with_server(() => {
-    id = upload(example_safe, example_map).text_at("id")
+    id = upload(example_safe).text_at("id")
     sheet = sheet_of(id).body
-    remove_file(path_holding(example_map))
-    expect upload(example_recovering, example_map).status() == 201
+    remove_file(path_holding(plant))
+    expect upload(example_recovering).status() == 201
 
     reply = held_up_sheet(id, path_holding(example_safe), () => {
-      expect upload(example_recovering, example_map).status() == 200
+      expect upload(example_recovering).status() == 200
     })
 
     expect reply.body == sheet
@@ -1755,8 +1752,9 @@ test "whatever is lost or being uploaded, a sheet is served if the disk has copi
   repeats: [Pair?; 4],
 ) {
   with_server(() => {
-    // The search for a sheet's files gets held up at this one.
-    expect upload(safe_recipe(9), example_map).status() == 201
+    // The search for a sheet's files gets held up at this recipe. Its map is padded, so that it
+    // can't stand in for one that's lost.
+    expect upload(safe_recipe(9), plant + " ").status() == 201
     obstacle = path_holding(safe_recipe(9))
 
     var ids = List<Text>()
