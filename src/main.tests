@@ -129,29 +129,54 @@ test "a step may open and close valves where no order can leak" {
   with_server(() => { expect upload(recipe_file(steps)).status() == 201 })
 }
 
-// Uploads an unsafe recipe, and returns the reply's error, step, valves and volumes.
-fn rejection_of(steps: [Str]) -> (Text, Int, Text, Text) {
+// What a 422 says of an unsafe step. Each case is named for its `error`.
+type Rejection =
+  | mixture_to_exhaust(step: Int, valves: List<Text>, volumes: List<Text>)
+  | unsafe_changeover(step: Int, valves: List<Text>, volumes: List<Text>)
+  | trapped_mixture(step: Int, valves: List<Text>, volumes: List<Text>, filled_at: Int)
+  | bad_recovery(step: Int, volumes: List<Text>, reason: Text)
+  | early_heater(step: Int)
+
+// Uploads a recipe with these steps, and expects it to be rejected and the store to stay empty.
+fn rejection_of(steps: [Str]) -> Rejection {
   reply = upload(recipe_file(steps))
-  expect reply.status() == 422
-  (reply.text_at("error"), reply.int_at("step"), reply.json_at("valves"), reply.json_at("volumes"))
+  expect reply.status() == 422 and stored_count() == 0
+
+  step = reply.int_at("step")
+  valves = json.decode<List<Text>>(reply.json_at("valves"))
+  volumes = json.decode<List<Text>>(reply.json_at("volumes"))
+  match reply.text_at("error") {
+    "mixture_to_exhaust" => :mixture_to_exhaust(step, valves, volumes)
+    "unsafe_changeover" => :unsafe_changeover(step, valves, volumes)
+    "trapped_mixture" => :trapped_mixture(step, valves, volumes, reply.int_at("filled_at"))
+    "bad_recovery" => {
+      (message, opening) = (reply.text_at("message"), "Step {step} can't recover ")
+      expect valves.is_empty() and message.starts_with(opening)
+      :bad_recovery(step, volumes, message.trim_prefix(opening))
+    }
+    "early_heater" => {
+      expect valves.is_empty() and volumes.is_empty()
+      :early_heater(step)
+    }
+    else => panic("the refusal isn't of an unsafe step")
+  }
 }
 
 test "a path that stays open is reported, though a shorter one is open while the valves move" {
   with_server(() => {
     expect rejection_of([`{"open": ["V3"]}`, `{"close": ["V3"], "open": ["V1", "V5", "V4"]}`])
-      == ("mixture_to_exhaust", 2, `["V1","V5","V4"]`, `["tank","inlet","pump line","exhaust"]`)
+      == :mixture_to_exhaust(2, ["V1", "V5", "V4"], ["tank", "inlet", "pump line", "exhaust"])
   })
 }
 
 test "a changeover is reported ahead of its step's heater and a later leak, but not an earlier step" {
   with_server(() => {
     (fill, swap_over) = (`{"open": ["V3"]}`, `{"close": ["V3"], "open": ["V4"]}`)
-    changeover = ("unsafe_changeover", 2, `["V3","V4"]`, `["still","pump line","exhaust"]`)
+    changeover = Rejection.unsafe_changeover(2, ["V3", "V4"], ["still", "pump line", "exhaust"])
     expect rejection_of([fill, `{"close": ["V3"], "open": ["V4"], "still_heater": "on"}`])
       == changeover
     expect rejection_of([fill, swap_over, fill]) == changeover
-    expect rejection_of([`{"open": ["V3"], "still_heater": "on"}`, swap_over])
-      == ("early_heater", 1, "[]", "[]")
+    expect rejection_of([`{"open": ["V3"], "still_heater": "on"}`, swap_over]) == :early_heater(1)
   })
 }
 
@@ -173,34 +198,25 @@ test "a line that's filled, shut off and pumped out is rejected, and nothing is 
   })
 }
 
-// Uploads a recipe that traps mixture, and returns the reply's step, valves, volumes and filled_at.
-fn trap_in(steps: [Str]) -> (Int, Text, Text, Int) {
-  reply = upload(recipe_file(steps))
-  expect reply.status() == 422 and reply.text_at("error") == "trapped_mixture"
-  (
-    reply.int_at("step"),
-    reply.json_at("valves"),
-    reply.json_at("volumes"),
-    reply.int_at("filled_at"),
-  )
-}
-
 test "mixture is followed from one closed volume into the next" {
   with_server(() => {
-    expect trap_in([
+    expect rejection_of([
       `{"open": ["V1"]}`,
       `{"close": ["V1"]}`,
       `{"open": ["V5"]}`,
       `{"close": ["V5"]}`,
       `{"open": ["V4"]}`,
-    ]) == (5, `["V4"]`, `["pump line","exhaust"]`, 3)
+    ]) == :trapped_mixture(5, ["V4"], ["pump line", "exhaust"], filled_at: 3)
   })
 }
 
 test "a line can fill while a step's valves move" {
   with_server(() => {
-    expect trap_in([`{"open": ["V5"]}`, `{"open": ["V1"], "close": ["V5"]}`, `{"open": ["V4"]}`])
-      == (3, `["V4"]`, `["pump line","exhaust"]`, 2)
+    expect rejection_of([
+      `{"open": ["V5"]}`,
+      `{"open": ["V1"], "close": ["V5"]}`,
+      `{"open": ["V4"]}`,
+    ]) == :trapped_mixture(3, ["V4"], ["pump line", "exhaust"], filled_at: 2)
   })
 }
 
@@ -208,7 +224,7 @@ test "a leak from the tank or the still is reported, though trapped mixture is n
   with_server(() => {
     (fill, shut) = (`{"open": ["V1", "V5"]}`, `{"close": ["V1"]}`)
     expect rejection_of([fill, shut, `{"open": ["V2", "V4"]}`])
-      == ("mixture_to_exhaust", 3, `["V2","V5","V4"]`, `["still","inlet","pump line","exhaust"]`)
+      == :mixture_to_exhaust(3, ["V2", "V5", "V4"], ["still", "inlet", "pump line", "exhaust"])
   })
 }
 
@@ -226,13 +242,13 @@ test "a line that's been recovered may be pumped out" {
 
 test "a recovered volume may be filled again, and that later step is the one that's named" {
   with_server(() => {
-    expect trap_in([
+    expect rejection_of([
       `{"open": ["V1"]}`,
       `{"close": ["V1"], "recovered": ["inlet"]}`,
       `{"open": ["V2"]}`,
       `{"close": ["V2"]}`,
       `{"open": ["V4", "V5"], "still_heater": "on"}`,
-    ]) == (5, `["V5","V4"]`, `["inlet","pump line","exhaust"]`, 3)
+    ]) == :trapped_mixture(5, ["V5", "V4"], ["inlet", "pump line", "exhaust"], filled_at: 3)
   })
 }
 
@@ -241,63 +257,63 @@ test "a recovery doesn't make its own step safe, and a bad one is reported after
     (fill, shut) = (`{"open": ["V1", "V5"]}`, `{"close": ["V1"]}`)
     hasty = `{"close": ["V1"], "open": ["V4"], "recovered": ["inlet", "pump line"]}`
     expect rejection_of([fill, hasty])
-      == ("unsafe_changeover", 2, `["V1","V5","V4"]`, `["tank","inlet","pump line","exhaust"]`)
-    expect trap_in([fill, shut, `{"open": ["V4"], "recovered": ["pump line"]}`])
-      == (3, `["V4"]`, `["pump line","exhaust"]`, 1)
+      == :unsafe_changeover(2, ["V1", "V5", "V4"], ["tank", "inlet", "pump line", "exhaust"])
+    expect rejection_of([fill, shut, `{"open": ["V4"], "recovered": ["pump line"]}`])
+      == :trapped_mixture(3, ["V4"], ["pump line", "exhaust"], filled_at: 1)
   })
-}
-
-// Uploads a recipe whose second step has a bad recovery, and returns the volumes and the message.
-fn bad_recovery_in(first: Str, second: Str) -> (Text, Text) {
-  reply = upload(recipe_file([first, second]))
-  expect reply.status() == 422 and reply.text_at("error") == "bad_recovery"
-  expect reply.int_at("step") == 2 and reply.json_at("valves") == "[]"
-  expect stored_count() == 0
-  (reply.json_at("volumes"), reply.text_at("message").trim_prefix("Step 2 can't recover "))
 }
 
 const still_is_pumped = "anything, since still has an open path to the tank when the step begins."
 
+fn opens_on_tank_side(valve: Str) -> Text {
+  "anything, since it opens or pulses {valve}, which has an end on the tank's side."
+}
+
+fn shuts_off(volume: Str) -> Text {
+  "anything, since it shuts {volume} off from the tank without recovering it."
+}
+
 test "a recovered volume has to be open to the tank when its step begins" {
   no_path = "which has no open path to the tank when the step begins."
   with_server(() => {
-    expect bad_recovery_in(`{"open": ["V3"]}`, `{"close": ["V3"], "recovered": ["pump line"]}`)
-      == (`["pump line"]`, "pump line, {no_path}")
-    expect bad_recovery_in(`{}`, `{"recovered": ["pump line", "exhaust", "inlet", "pump line"]}`)
-      == (`["pump line","exhaust","inlet"]`, "pump line, {no_path}")
+    expect rejection_of([`{"open": ["V3"]}`, `{"close": ["V3"], "recovered": ["pump line"]}`])
+      == :bad_recovery(2, ["pump line"], "pump line, {no_path}")
+    expect rejection_of([`{}`, `{"recovered": ["pump line", "exhaust", "inlet", "pump line"]}`])
+      == :bad_recovery(2, ["pump line", "exhaust", "inlet"], "pump line, {no_path}")
   })
 }
 
 test "a recovered volume has to be shut off once its step is done" {
   fill = `{"open": ["V1", "V5"]}`
   with_server(() => {
-    expect bad_recovery_in(fill, `{"recovered": ["pump line"]}`)
-      == (`["pump line"]`, "pump line, which has an open path to inlet once the step is done.")
-    expect bad_recovery_in(fill, `{"close": ["V1"], "recovered": ["pump line"]}`)
-      == (
-        `["pump line"]`,
-        "anything, since it shuts inlet off from the tank without recovering it.",
-      )
-    expect bad_recovery_in(fill, `{"recovered": ["pump line", "inlet"]}`)
-      == (
-        `["pump line","inlet"]`,
-        "pump line, which has an open path to tank once the step is done.",
-      )
-    expect bad_recovery_in(
+    expect rejection_of([fill, `{"recovered": ["pump line"]}`]) == :bad_recovery(
+      2,
+      ["pump line"],
+      "pump line, which has an open path to inlet once the step is done.",
+    )
+    expect rejection_of([fill, `{"close": ["V1"], "recovered": ["pump line"]}`])
+      == :bad_recovery(2, ["pump line"], shuts_off("inlet"))
+    expect rejection_of([fill, `{"recovered": ["pump line", "inlet"]}`]) == :bad_recovery(
+      2,
+      ["pump line", "inlet"],
+      "pump line, which has an open path to tank once the step is done.",
+    )
+    expect rejection_of([
       `{"open": ["V1", "V2"]}`,
       `{"close": ["V1"], "recovered": ["inlet", "still"]}`,
-    ) == (`["inlet","still"]`, still_is_pumped)
+    ]) == :bad_recovery(2, ["inlet", "still"], still_is_pumped)
   })
 }
 
 test "the tank and the still can't be recovered, which is reported ahead of the heater" {
   with_server(() => {
     step = `{"close": ["V1", "V2"], "recovered": ["still", "inlet"], "still_heater": "on"}`
-    expect bad_recovery_in(`{"open": ["V1", "V2"]}`, step) == (`["still","inlet"]`, still_is_pumped)
-    expect bad_recovery_in(`{"open": ["V1"]}`, step)
-      == (`["still"]`, "still, which always holds mixture.")
-    expect bad_recovery_in(`{}`, `{"recovered": ["tank"]}`)
-      == (`["tank"]`, "tank, which always holds mixture.")
+    expect rejection_of([`{"open": ["V1", "V2"]}`, step])
+      == :bad_recovery(2, ["still", "inlet"], still_is_pumped)
+    expect rejection_of([`{"open": ["V1"]}`, step])
+      == :bad_recovery(2, ["still"], "still, which always holds mixture.")
+    expect rejection_of([`{}`, `{"recovered": ["tank"]}`])
+      == :bad_recovery(2, ["tank"], "tank, which always holds mixture.")
   })
 }
 
@@ -328,7 +344,7 @@ test "a pulse that can open the tank or the still to the exhaust is rejected" {
       (`{"open": ["V3"]}`, `{"open": ["V4"], "pulse": ["V3"]}`),
     ] {
       expect rejection_of([first, second])
-        == ("unsafe_changeover", 2, `["V3","V4"]`, `["still","pump line","exhaust"]`)
+        == :unsafe_changeover(2, ["V3", "V4"], ["still", "pump line", "exhaust"])
     }
 
     expect stored_count() == 0
@@ -337,78 +353,64 @@ test "a pulse that can open the tank or the still to the exhaust is rejected" {
 
 test "a pulse can fill a line, and can vent one that's been filled" {
   with_server(() => {
-    expect trap_in([`{"pulse": ["V3"]}`, `{"open": ["V4"]}`])
-      == (2, `["V4"]`, `["pump line","exhaust"]`, 1)
-    expect trap_in([`{"open": ["V1", "V5"]}`, `{"close": ["V1"]}`, `{"pulse": ["V4"]}`])
-      == (3, `["V4"]`, `["pump line","exhaust"]`, 1)
-    expect trap_in([`{"pulse": ["V1"]}`, `{"pulse": ["V5"]}`, `{"pulse": ["V4"]}`])
-      == (3, `["V4"]`, `["pump line","exhaust"]`, 2)
+    expect rejection_of([`{"pulse": ["V3"]}`, `{"open": ["V4"]}`])
+      == :trapped_mixture(2, ["V4"], ["pump line", "exhaust"], filled_at: 1)
+    expect rejection_of([`{"open": ["V1", "V5"]}`, `{"close": ["V1"]}`, `{"pulse": ["V4"]}`])
+      == :trapped_mixture(3, ["V4"], ["pump line", "exhaust"], filled_at: 1)
+    expect rejection_of([`{"pulse": ["V1"]}`, `{"pulse": ["V5"]}`, `{"pulse": ["V4"]}`])
+      == :trapped_mixture(3, ["V4"], ["pump line", "exhaust"], filled_at: 2)
   })
 }
 
 test "a pulse can shut off a recovered volume, but doesn't give it a path to the tank" {
   recover = `{"pulse": ["V1"], "recovered": ["inlet"]}`
   with_server(() => {
-    expect bad_recovery_in(`{}`, recover)
-      == (
-        `["inlet"]`,
-        "anything, since it opens or pulses V1, which has an end on the tank's side.",
-      )
+    expect rejection_of([`{}`, recover]) == :bad_recovery(2, ["inlet"], opens_on_tank_side("V1"))
     expect upload(recipe_file([`{"open": ["V1"]}`, recover, `{"open": ["V4", "V5"]}`])).status()
       == 201
   })
 }
 
 // An operator who closes V1 first refills the inlet from the still, and step 3 vents it.
-fn refilling_recipe() -> Text {
-  recipe_file([
-    `{"open": ["V1"]}`,
-    `{"close": ["V1"], "pulse": ["V2"], "recovered": ["inlet"]}`,
-    `{"open": ["V4", "V5"]}`,
-  ])
-}
-
-// Expects step 2 to be refused for recovering these volumes, and the message to name the culprit.
-fn expect_refill(recipe: Str, volumes: Str, culprit: Str) {
-  reply = upload(recipe)
-  expect reply.status() == 422 and reply.text_at("error") == "bad_recovery"
-  expect reply.int_at("step") == 2 and reply.json_at("valves") == "[]"
-  expect reply.json_at("volumes") == volumes and reply.text_at("message").contains(culprit)
-  expect stored_count() == 0
-}
+const refilling_steps = [
+  `{"open": ["V1"]}`,
+  `{"close": ["V1"], "pulse": ["V2"], "recovered": ["inlet"]}`,
+  `{"open": ["V4", "V5"]}`,
+]
 
 test "a step that recovers can't open or pulse a shut valve on the tank's side" {
   with_server(() => {
-    expect_refill(refilling_recipe(), `["inlet"]`, "V2")
+    expect rejection_of(refilling_steps) == :bad_recovery(2, ["inlet"], opens_on_tank_side("V2"))
     for move in ["pulse", "open"] {
       step = `{"close": ["V1"], "pulse": ["V5"], "recovered": ["inlet"]}`.replace("pulse", move)
-      expect_refill(recipe_file([`{"open": ["V1"]}`, step]), `["inlet"]`, "V5")
+      expect rejection_of([`{"open": ["V1"]}`, step])
+        == :bad_recovery(2, ["inlet"], opens_on_tank_side("V5"))
     }
   })
 }
 
 test "nothing is recovered while the still is on the tank's side" {
   with_server(() => {
-    beside_still = recipe_file([
+    beside_still = [
       `{"open": ["V1", "V2"]}`,
       `{"close": ["V1", "V2"], "recovered": ["inlet"]}`,
       `{"open": ["V4", "V5"]}`,
-    ])
-    expect_refill(beside_still, `["inlet"]`, "still")
+    ]
+    expect rejection_of(beside_still) == :bad_recovery(2, ["inlet"], still_is_pumped)
 
-    through_still = recipe_file([
+    through_still = [
       `{"open": ["V1", "V2", "V3"]}`,
       `{"close": ["V3"], "recovered": ["pump line"]}`,
       `{"open": ["V4"]}`,
-    ])
-    expect_refill(through_still, `["pump line"]`, "still")
+    ]
+    expect rejection_of(through_still) == :bad_recovery(2, ["pump line"], still_is_pumped)
   })
 }
 
 test "a step that recovers can't shut a volume off from the tank without listing it" {
   with_server(() => {
     steps = [`{"open": ["V1", "V5"]}`, `{"close": ["V1", "V5"], "recovered": ["inlet"]}`]
-    expect_refill(recipe_file(steps), `["inlet"]`, "pump line")
+    expect rejection_of(steps) == :bad_recovery(2, ["inlet"], shuts_off("pump line"))
   })
 }
 
@@ -444,8 +446,7 @@ test "a recovery that no order of moves can undo is accepted" {
 
 test "a pulse doesn't excuse its step's early heater" {
   with_server(() => {
-    expect rejection_of([`{"pulse": ["V4"], "still_heater": "on"}`])
-      == ("early_heater", 1, "[]", "[]")
+    expect rejection_of([`{"pulse": ["V4"], "still_heater": "on"}`]) == :early_heater(1)
   })
 }
 
@@ -1567,14 +1568,14 @@ const refilling_id = "a708606dc3d2e8bed5e9518048dd2d2d"
 
 test "an older review that refills a line stays, and its sheet stops short with today's refusal" {
   with_data(refilling_data, () => {
-    again = upload(refilling_recipe())
+    again = upload(recipe_file(refilling_steps))
     expect again.status() == 422 and again.text_at("error") == "bad_recovery"
 
     listing = anonymous().get("/reviews")
     expect listing.int_at("reviews.size") == 2
     expect listing.text_at("reviews.0.id") == refilling_id
       and listing.text_at("reviews.1.id") == example_safe_id
-    expect serves(refilling_id, refilling_recipe())
+    expect serves(refilling_id, recipe_file(refilling_steps))
     expect serves(example_safe_id, example_safe)
 
     expect sheet_of(refilling_id).body
