@@ -4,43 +4,22 @@ import multipart
 import random
 import tasks
 import server/scenarios {
-  Reply, TestClient, anonymous, count_files_containing, count_writes_containing, kill, main_host,
-  power_loss, read_file_bytes, remove_file, set_disk_fault, start, wait, write_file,
+  Reply, anonymous, count_files_containing, count_writes_containing, kill, main_host, power_loss,
+  read_file_bytes, remove_file, set_disk_fault, start, wait, write_file,
 }
-import ./samples { plant, recipe_file }
+import ./samples {
+  example_leaky, example_recovering, example_safe, hasty_recipe, plant, recipe_file,
+  recovering_recipe, refilling_steps, safe_recipe, trapping_recipe,
+}
 import ./small_plants { Pipe, Place, distance_to_exhaust, map_file, places_in_map, spread_fully }
-
-const example_safe: Str = embed "../example/safe.json"
-const example_recovering: Str = embed "../example/recovering.json"
-const example_leaky: Str = embed "../example/leaky.json"
+import ./scenes/helpers {
+  Rejection, expect_file_lost, expect_hasty_rejection, lines_empty, path_holding, paths_holding,
+  post_form, rejection_of, serves, sheet_of, stored_count, trapping_refusal, upload,
+}
 
 with scenarios
 
-fn with_server(scenario: fn()) { scenarios.run(main, scenario) }
-
-fn post_form(parts: [multipart.Part], client: TestClient = anonymous()) -> Reply {
-  form = multipart.encode(parts)
-  client.with_header("content-type", form.content_type)
-    .call_with_bytes("POST", "/reviews", form.body)
-}
-
-fn upload(recipe: Str, map: Str = plant, client: TestClient = anonymous()) -> Reply {
-  post_form(
-    [
-      :file("recipe", "recipe.json", "application/json", recipe),
-      :file("valve_map", "map.json", "application/json", map),
-    ],
-    client,
-  )
-}
-
-// Each number gives a different file.
-fn safe_recipe(number: Int = 0) -> Text {
-  recipe_file([`{"open": ["V1", "V2"]}`, `{"condensation_complete": true, "still_heater": "on"}`])
-    .replace("Cooldown", "Cooldown {number}")
-}
-
-fn stored_count() -> Int { anonymous().get("/reviews").int_at("reviews.size") }
+pub fn with_server(scenario: fn()) { scenarios.run(main, scenario) }
 
 test "a new server has no reviews" {
   with_server(() => {
@@ -90,21 +69,6 @@ test "a leak from the still is named from the still, and ahead of that step's ea
   })
 }
 
-// Step 2 vents the tank if V4 opens before V1 has closed.
-fn hasty_recipe() -> Text {
-  recipe_file([`{"open": ["V1", "V5"]}`, `{"open": ["V4"], "close": ["V1"]}`])
-}
-
-fn expect_hasty_rejection(reply: Reply) {
-  expect reply.status() == 422 and reply.text_at("error") == "unsafe_changeover"
-  expect reply.int_at("step") == 2
-  expect reply.json_at("valves") == `["V1","V5","V4"]`
-  expect reply.json_at("volumes") == `["tank","inlet","pump line","exhaust"]`
-  expect reply.text_at("message")
-    == "Step 2 can open tank to the pump exhaust through V1, V5, V4 while its valves move. "
-      + "Close first, in a step of its own."
-}
-
 test "a step that can leak while its valves move is rejected, and nothing is stored" {
   with_server(() => {
     expect_hasty_rejection(upload(hasty_recipe()))
@@ -129,39 +93,6 @@ test "a step may open and close valves where no order can leak" {
   with_server(() => { expect upload(recipe_file(steps)).status() == 201 })
 }
 
-// What a 422 says of an unsafe step. Each case is named for its `error`.
-type Rejection =
-  | mixture_to_exhaust(step: Int, valves: List<Text>, volumes: List<Text>)
-  | unsafe_changeover(step: Int, valves: List<Text>, volumes: List<Text>)
-  | trapped_mixture(step: Int, valves: List<Text>, volumes: List<Text>, filled_at: Int)
-  | bad_recovery(step: Int, volumes: List<Text>, reason: Text)
-  | early_heater(step: Int)
-
-// Uploads a recipe with these steps, and expects it to be rejected and the store to stay empty.
-fn rejection_of(steps: [Str]) -> Rejection {
-  reply = upload(recipe_file(steps))
-  expect reply.status() == 422 and stored_count() == 0
-
-  step = reply.int_at("step")
-  valves = json.decode<List<Text>>(reply.json_at("valves"))
-  volumes = json.decode<List<Text>>(reply.json_at("volumes"))
-  match reply.text_at("error") {
-    "mixture_to_exhaust" => :mixture_to_exhaust(step, valves, volumes)
-    "unsafe_changeover" => :unsafe_changeover(step, valves, volumes)
-    "trapped_mixture" => :trapped_mixture(step, valves, volumes, reply.int_at("filled_at"))
-    "bad_recovery" => {
-      (message, opening) = (reply.text_at("message"), "Step {step} can't recover ")
-      expect valves.is_empty() and message.starts_with(opening)
-      :bad_recovery(step, volumes, message.trim_prefix(opening))
-    }
-    "early_heater" => {
-      expect valves.is_empty() and volumes.is_empty()
-      :early_heater(step)
-    }
-    else => panic("the refusal isn't of an unsafe step")
-  }
-}
-
 test "a path that stays open is reported, though a shorter one is open while the valves move" {
   with_server(() => {
     expect rejection_of([`{"open": ["V3"]}`, `{"close": ["V3"], "open": ["V1", "V5", "V4"]}`])
@@ -179,16 +110,6 @@ test "a changeover is reported ahead of its step's heater and a later leak, but 
     expect rejection_of([`{"open": ["V3"], "still_heater": "on"}`, swap_over]) == :early_heater(1)
   })
 }
-
-// Fills the inlet and the pump line, shuts them off, and pumps them out.
-fn trapping_recipe() -> Text {
-  recipe_file([`{"open": ["V1", "V5"]}`, `{"close": ["V1"]}`, `{"open": ["V4"]}`])
-}
-
-const trapping_refusal = `{"error":"trapped_mixture",`
-  + `"message":"Step 3 can open pump line to the pump exhaust through V4, `
-  + `and pump line has held mixture since step 1. Recover it first.",`
-  + `"step":3,"valves":["V4"],"volumes":["pump line","exhaust"],"filled_at":1}`
 
 test "a line that's filled, shut off and pumped out is rejected, and nothing is stored" {
   with_server(() => {
@@ -226,14 +147,6 @@ test "a leak from the tank or the still is reported, though trapped mixture is n
     expect rejection_of([fill, shut, `{"open": ["V2", "V4"]}`])
       == :mixture_to_exhaust(3, ["V2", "V5", "V4"], ["still", "inlet", "pump line", "exhaust"])
   })
-}
-
-fn recovering_recipe() -> Text {
-  recipe_file([
-    `{"open": ["V1", "V5"]}`,
-    `{"close": ["V1"], "recovered": ["inlet", "pump line"], "note": "Recover."}`,
-    `{"open": ["V4"]}`,
-  ])
 }
 
 test "a line that's been recovered may be pumped out" {
@@ -370,13 +283,6 @@ test "a pulse can shut off a recovered volume, but doesn't give it a path to the
       == 201
   })
 }
-
-// An operator who closes V1 first refills the inlet from the still, and step 3 vents it.
-const refilling_steps = [
-  `{"open": ["V1"]}`,
-  `{"close": ["V1"], "pulse": ["V2"], "recovered": ["inlet"]}`,
-  `{"open": ["V4", "V5"]}`,
-]
 
 test "a step that recovers can't open or pulse a shut valve on the tank's side" {
   with_server(() => {
@@ -978,12 +884,6 @@ test "a page has 50 reviews or up to 200, and paging misses none that were accep
   })
 }
 
-// Whether an operator gets exactly these two files from the review.
-fn serves(id: Str, recipe: Str, map: Str = plant) -> Bool {
-  anonymous().get("/reviews/{id}/recipe").body == recipe
-    and anonymous().get("/reviews/{id}/valve-map").body == map
-}
-
 test "each review keeps its own two files, through a power loss" {
   with_server(() => {
     other_map = plant.replace("V5", "Ventil Ü") + "\r\n"
@@ -1214,18 +1114,6 @@ test "whatever fails, a repeat is told of a review only once it's safely stored"
   })
 }
 
-// Returns the paths of the files on the server's disk that hold this upload.
-fn paths_holding(upload: Str) -> List<Text> {
-  main_host().edit_disk(disk => {
-    disk.files.filter_map((path, held) => if held.starts_with(upload) { some(path) } else { none })
-  })
-}
-
-fn path_holding(upload: Str) -> Text {
-  [path] = paths_holding(upload) else panic("the upload is stored once")
-  path
-}
-
 test "a repeat mends a review whose recipe the disk has lost" {
   with_server(() => {
     first = upload(safe_recipe())
@@ -1380,8 +1268,6 @@ test "an older review that would now be rejected isn't mended by sending its fil
   })
 }
 
-fn sheet_of(id: Str, query: Str = "") -> Reply { anonymous().get("/reviews/{id}/steps{query}") }
-
 test "the sheet gives the state after each step, and its note if it has one" {
   with_server(() => {
     sheet = sheet_of(upload(recovering_recipe()).text_at("id"))
@@ -1405,9 +1291,6 @@ fn sheet_for(steps: [Str]) -> Reply {
   expect reply.status() == 201
   sheet_of(reply.text_at("id"))
 }
-
-// How a step on the sheet ends if its lines are empty and the heater is off.
-const lines_empty = `"holding_mixture":["tank","still"],"still_heater":"off"}`
 
 test "the sheet has pulsed valves on the step that pulses them, and on no other" {
   with_server(() => {
@@ -1608,11 +1491,6 @@ test "an older review's sheet stops before an unsafe changeover too" {
     expect sheet.int_at("steps.size") == 1 and sheet.json_at("next") == "null"
     expect sheet.json_at("refusal") == upload(hasty_recipe()).body
   })
-}
-
-fn expect_file_lost(reply: Reply) {
-  expect reply.status() == 503 and reply.text_at("error") == "file_lost"
-  expect reply.text_at("message").contains("Upload the same two files again")
 }
 
 test "a sheet whose file is lost says to send the files again, and is served once they are" {
