@@ -1,6 +1,5 @@
 // These tests run the real server on a simulated network, disk and clock.
 import json
-import multipart
 import tasks
 import server/scenarios {
   Reply, anonymous, count_files_containing, count_writes_containing, kill, main_host, power_loss,
@@ -11,13 +10,17 @@ import ./samples {
   recovering_recipe, refilling_steps, safe_recipe, trapping_recipe,
 }
 import ./scenes/helpers {
-  expect_file_lost, expect_hasty_rejection, lines_empty, path_holding, paths_holding, post_form,
-  serves, sheet_of, stored_count, trapping_refusal, upload,
+  expect_file_lost, expect_hasty_rejection, lines_empty, path_holding, paths_holding, serves,
+  sheet_of, stored_count, trapping_refusal, upload,
 }
 
 with scenarios
 
 pub fn with_server(scenario: fn()) { scenarios.run(main, scenario) }
+
+pub fn with_server_behind_proxy(scenario: fn()) {
+  scenarios.run(main, settings: ["STET_BEHIND_PROXY=http", "HOSTS=127.0.0.1"], scenario)
+}
 
 test "a new server has no reviews" {
   with_server(() => {
@@ -45,96 +48,6 @@ test "the examples get the replies that README.md shows" {
       == `{"error":"mixture_to_exhaust",`
         + `"message":"Step 2 opens tank to the pump exhaust through V1, V5, V4.",`
         + `"step":2,"valves":["V1","V5","V4"],"volumes":["tank","inlet","pump line","exhaust"]}`
-  })
-}
-
-test "unknown valves are refused by name, and nothing is stored" {
-  with_server(() => {
-    reply = upload(recipe_file([`{"open": ["V1", "V7"]}`, `{"close": ["V8", "V7"]}`]))
-    expect reply.status() == 422 and reply.text_at("error") == "unknown_valves"
-    expect reply.json_at("valves") == `["V7","V8"]`
-    expect stored_count() == 0
-  })
-}
-
-test "unknown volumes are refused by name, after unknown valves and before any unsafe step" {
-  with_server(() => {
-    step = `{"open": ["V3", "V4"], "recovered": ["trap", "Inlet", "trap"]}`
-    reply = upload(recipe_file([step]))
-    expect reply.status() == 422
-    expect reply.body
-      == `{"error":"unknown_volumes",`
-        + `"message":"The recipe recovers volumes that aren't in the valve map.",`
-        + `"volumes":["trap","Inlet"]}`
-
-    later = `{"recovered": ["inlet", "V1", "trap"]}`
-    expect upload(recipe_file([step, later])).json_at("volumes") == `["trap","Inlet","V1"]`
-    expect upload(recipe_file([step.replace(`"V4"`, `"V4", "V9"`)])).text_at("error")
-      == "unknown_valves"
-    expect stored_count() == 0
-  })
-}
-
-test "a malformed file is refused with the reason" {
-  with_server(() => {
-    recipe = upload(recipe_file([`{"opne": ["V1"]}`]))
-    expect recipe.status() == 400 and recipe.text_at("error") == "bad_recipe"
-    expect recipe.text_at("message").contains("opne")
-
-    map = upload(safe_recipe(), plant.replace("V5", "V1"))
-    expect map.status() == 400 and map.text_at("error") == "bad_valve_map"
-    expect map.text_at("message") == "the valve V1 is listed twice"
-    expect stored_count() == 0
-  })
-}
-
-test "an upload is a form with exactly one of each file" {
-  with_server(() => {
-    text = safe_recipe()
-    recipe = multipart.Part.file("recipe", "recipe.json", "", text)
-    map = multipart.Part.file("valve_map", "map.json", "", plant)
-    expect post_form([recipe]).text_at("message") == "the form needs a file called valve_map"
-    expect post_form([map]).text_at("message") == "the form needs a file called recipe"
-    expect post_form([recipe, recipe, map]).status() == 400
-    expect anonymous().post("/reviews", text).status() == 415
-    expect upload(text + " ".repeat(2_000_000)).status() == 413
-    expect stored_count() == 0
-  })
-}
-
-test "the files are found by their fields, whatever else the form has" {
-  with_server(() => {
-    (recipe, leaky) = (safe_recipe(), recipe_file([`{"open": ["V3", "V4"]}`]))
-    reply = post_form([
-      :file("draft", "recipe", "application/json", leaky),
-      :file("valve_map", "../recipe.json", "text/html", plant),
-      :field("comment", "Please hurry"),
-      :file("recipe", "valve_map", "", recipe),
-    ])
-
-    expect reply.status() == 201 and serves(reply.text_at("id"), recipe)
-    expect count_writes_containing("Please hurry") == 0
-  })
-}
-
-test "a form is refused for a text field that isn't UTF-8, or for having over 1,000 parts" {
-  with_server(() => {
-    recipe = safe_recipe()
-    files: List<multipart.Part> = [
-      :file("recipe", "recipe.json", "", recipe),
-      :file("valve_map", "map.json", "", plant),
-    ]
-    comment = multipart.Part.field("comment", "~")
-
-    form = multipart.encode(files + [comment])
-    latin_1 = form.body.map(byte => if byte == '~' { u8(0xfc) } else { byte })
-    reply = anonymous()
-      .with_header("content-type", form.content_type)
-      .call_with_bytes("POST", "/reviews", latin_1)
-    expect reply.status() == 400 and reply.text_at("field") == "comment"
-
-    expect post_form(files + List.filled(999, comment)).status() == 413
-    expect post_form(files + List.filled(998, comment)).status() == 201
   })
 }
 
@@ -267,164 +180,12 @@ test "whatever fails, an acknowledged review is kept whole, and a retry doesn't 
   })
 }
 
-// Returns a name of this many bytes, which ends in a letter that takes two.
-fn name_of_size(size: Size) -> Text { "x".repeat(size - 2) + "ü" }
-
-test "a recipe, a valve and a volume may each have a name of 1 or 200 bytes" {
-  name = each(Text("x"), name_of_size(200))
-  with_server(() => {
-    expect upload(safe_recipe().replace("Cooldown 0", name)).text_at("name") == name
-
-    map = plant.replace("V4", name).replace("pump line", name)
-    leak = upload(recipe_file([`{"open": ["V3", "V4"]}`]).replace("V4", name), map)
-    expect leak.text_at("valves.1") == name and leak.text_at("volumes.1") == name
-  })
-}
-
-test "a name of 0 or 201 bytes is refused, wherever it is" {
-  name = each(Text(""), name_of_size(201))
-  with_server(() => {
-    for recipe in [
-      safe_recipe().replace("Cooldown 0", name),
-      recipe_file([`{"open": ["V1"]}`]).replace("V1", name),
-      recipe_file([`{"close": ["V1"]}`]).replace("V1", name),
-      recipe_file([`{"pulse": ["V1"]}`]).replace("V1", name),
-      recipe_file([`{"recovered": ["inlet"]}`]).replace("inlet", name),
-    ] {
-      reply = upload(recipe)
-      expect reply.status() == 400 and reply.text_at("error") == "bad_recipe"
-    }
-
-    for map in [plant.replace("V5", name), plant.replace("inlet", name)] {
-      reply = upload(safe_recipe(), map)
-      expect reply.status() == 400 and reply.text_at("error") == "bad_valve_map"
-    }
-
-    expect stored_count() == 0
-  })
-}
-
-test "an upload may have 2,000,000 bytes, counting the form's own" {
-  with_server(() => {
-    recipe = safe_recipe()
-    form = multipart.encode([
-      :file("recipe", "recipe.json", "application/json", recipe),
-      :file("valve_map", "map.json", "application/json", plant),
-    ])
-
-    room = 2_000_000 - form.body.size
-    expect upload(recipe + " ".repeat(room + 1)).status() == 413
-    expect upload(recipe + " ".repeat(room)).status() == 201
-  })
-}
-
-test "an address gets 429 after 600 uploads in 10 minutes, and holds up nobody else" {
-  // Behind a proxy, this header gives a client's address.
-  busy = anonymous().with_header("x-forwarded-for", "192.0.2.1")
-  other = anonymous().with_header("x-forwarded-for", "192.0.2.2")
-  scenarios.run(main, settings: ["STET_BEHIND_PROXY=http", "HOSTS=127.0.0.1"], () => {
-    leaky = recipe_file([`{"open": ["V3", "V4"]}`])
-    for _ in 0..599 { expect upload(leaky, client: busy).status() == 422 }
-    id = upload(safe_recipe(), client: busy).text_at("id")
-
-    expect upload(safe_recipe(1), client: busy).status() == 429
-    expect busy.get("/reviews/{id}/recipe").body == safe_recipe()
-    expect stored_count() == 1
-    expect upload(safe_recipe(2), client: other).status() == 201
-
-    wait(9m)
-    expect upload(safe_recipe(1), client: busy).status() == 429
-    wait(2m)
-    expect upload(safe_recipe(1), client: busy).status() == 201
-  })
-}
-
 // Runs the server with a quota that a test can fill. slow/full.stet fills the real one.
-fn with_quota(quota: attachments.Options, scenario: fn()) {
+pub fn with_quota(quota: attachments.Options, scenario: fn()) {
   scenarios.run(() => {
     serve(quota) catch _ { return 1 }
     0
   }, scenario)
-}
-
-const files_for_two = attachments.Options { ..archive.quota, max_files_per_owner: 4 }
-
-test "the real quota is 1 GiB, in the files of 50,000 reviews" {
-  expect archive.quota.max_bytes_per_owner == 1_073_741_824
-  expect archive.quota.max_files_per_owner == 100_000
-}
-
-fn fill_and_expect_refusal(status: Int, code: Str) {
-  // An upload that isn't stored takes no room.
-  leaky = recipe_file([`{"open": ["V3", "V4"]}`])
-  first = upload(safe_recipe(0))
-  expect upload(leaky).status() == 422 and upload(safe_recipe(0)).status() == 200
-  last = upload(safe_recipe(1))
-  expect last.status() == 201
-
-  for _ in 0..2 {
-    refused = upload(safe_recipe(2))
-    expect refused.status() == status and refused.text_at("error") == code
-
-    // Everything else still works, and no review makes way for the new one.
-    expect upload(leaky).text_at("error") == "mixture_to_exhaust"
-    remove_file(path_holding(safe_recipe(1)))  // Mending it takes no more room.
-    again = upload(safe_recipe(1))
-    expect again.status() == 200 and again.body == last.body
-    expect stored_count() == 2
-    expect serves(first.text_at("id"), safe_recipe(0))
-      and serves(last.text_at("id"), safe_recipe(1))
-
-    power_loss()  // The count has to outlast it.
-    start([])
-  }
-}
-
-test "once the files fill the quota, a new review gets 403" {
-  room = 2 * (safe_recipe().size + plant.size)
-  bytes_for_two = attachments.Options { ..archive.quota, max_bytes_per_owner: room }
-  with_quota(bytes_for_two, () => fill_and_expect_refusal(403, "over_quota"))
-}
-
-test "once there are too many reviews, a new one gets 507" {
-  with_quota(files_for_two, () => fill_and_expect_refusal(507, "too_many_files"))
-}
-
-test "when engineers race for the last room, just one of them gets it" {
-  with_quota(files_for_two, () => {
-    expect upload(safe_recipe(3)).status() == 201
-    replies = simulate(only: [], () => tasks.map_index(3, number => upload(safe_recipe(number))))
-    expect replies.map(reply => reply.status()).sorted() == [201, 507, 507]
-    expect stored_count() == 2
-    for number, reply in replies {
-      if reply.status() == 201 { expect serves(reply.text_at("id"), safe_recipe(number)) }
-    }
-  })
-}
-
-test "on a full disk, a new review gets 507 and leaves nothing behind" {
-  with_server(() => {
-    kept = upload(safe_recipe(0))
-    set_disk_fault(:full)
-    expect upload(safe_recipe(1)).status() == 507
-    expect upload(recipe_file([`{"open": ["V3", "V4"]}`])).status() == 422
-    expect stored_count() == 1 and serves(kept.text_at("id"), safe_recipe(0))
-
-    set_disk_fault(:ok)
-    wait(1m)
-    expect count_files_containing("Cooldown 1") == 0
-    expect serves(upload(safe_recipe(1)).text_at("id"), safe_recipe(1))
-  })
-}
-
-test "on a full disk, files that are already stored still get their review" {
-  with_server(() => {
-    first = upload(safe_recipe())
-    set_disk_fault(:full)
-    expect upload(safe_recipe(1)).status() == 507
-    again = upload(safe_recipe())
-    expect again.status() == 200 and again.body == first.body
-  })
 }
 
 test "whatever fails, a repeat is told of a review only once it's safely stored" {
