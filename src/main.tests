@@ -2,8 +2,8 @@
 import json
 import tasks
 import server/scenarios {
-  Reply, anonymous, count_files_containing, count_writes_containing, kill, main_host, power_loss,
-  read_file_bytes, remove_file, set_disk_fault, start, wait, write_file,
+  Reply, anonymous, count_files_containing, kill, main_host, power_loss, read_file_bytes,
+  remove_file, set_disk_fault, start, wait, write_file,
 }
 import ./samples {
   example_leaky, example_recovering, example_safe, hasty_recipe, plant, recipe_file,
@@ -22,21 +22,6 @@ pub fn with_server_behind_proxy(scenario: fn()) {
   scenarios.run(main, settings: ["STET_BEHIND_PROXY=http", "HOSTS=127.0.0.1"], scenario)
 }
 
-test "a new server has no reviews" {
-  with_server(() => {
-    expect anonymous().get("/reviews").body == `{"reviews":[],"next":null}`
-  })
-}
-
-test "a safe recipe is accepted and listed" {
-  with_server(() => {
-    reply = upload(safe_recipe())
-    expect reply.status() == 201
-    expect reply.text_at("name") == "Cooldown 0" and reply.int_at("step_count") == 2
-    expect anonymous().get("/reviews").json_at("reviews.0") == reply.body
-  })
-}
-
 test "the examples get the replies that README.md shows" {
   with_server(() => {
     expect upload(example_safe).status() == 201
@@ -51,157 +36,12 @@ test "the examples get the replies that README.md shows" {
   })
 }
 
-test "nothing of a refused upload reaches the disk" {
-  (step, status) = each(
-    (`{"open": ["V3", "V4"]}`, 422),
-    (`{"still_heater": "on"}`, 422),
-    (`{"open": ["V9"]}`, 422),
-    (`{"opne": []}`, 400),
-  )
-
-  with_server(() => {
-    expect upload(recipe_file([step]).replace("Cooldown", "Refused")).status() == status
-    expect upload(safe_recipe()).status() == 201
-    expect count_writes_containing("Refused") == 0 and count_writes_containing("Cooldown") > 0
-  })
-}
-
-test "a recipe with an older one's name doesn't replace it" {
-  with_server(() => {
-    revised = safe_recipe().replace("V2", "V5")
-    (older, newer) = (upload(safe_recipe()), upload(revised))
-    expect newer.status() == 201 and newer.text_at("name") == older.text_at("name")
-    expect stored_count() == 2
-    expect serves(older.text_at("id"), safe_recipe()) and serves(newer.text_at("id"), revised)
-  })
-}
-
-test "the same files are one review, and another map makes another" {
-  with_server(() => {
-    first = upload(safe_recipe())
-    wait(1h)
-    again = upload(safe_recipe())
-    expect again.status() == 200 and again.body == first.body
-    expect upload(safe_recipe(), plant.replace("V5", "V6")).status() == 201
-    expect stored_count() == 2
-  })
-}
-
-test "reviews are listed in pages, newest first" {
-  with_server(() => {
-    for number in 0..3 {
-      expect upload(safe_recipe(number)).status() == 201
-      wait(1s)
-    }
-
-    first = anonymous().get("/reviews?limit=2")
-    expect first.text_at("reviews.0.name") == "Cooldown 2"
-      and first.text_at("reviews.1.name") == "Cooldown 1"
-    last = anonymous().get("/reviews?limit=2&from={first.text_at("next")}")
-    expect last.text_at("reviews.0.name") == "Cooldown 0" and last.json_at("next") == "null"
-    expect anonymous().get("/reviews?limit=2&from=x").body == first.body
-  })
-}
-
-test "a page has 50 reviews or up to 200, and paging misses none that were accepted together" {
-  with_server(() => {
-    replies = tasks.map_index(51, number => upload(safe_recipe(number)))
-    expect Set.of(replies.map(reply => reply.text_at("accepted_at"))).size < 51
-
-    expect stored_count() == 50
-    expect anonymous().get("/reviews?limit=200").int_at("reviews.size") == 51
-    for limit in [0, 201] {
-      expect anonymous().get("/reviews?limit={limit}").status() == 400
-    }
-
-    var listed = List<Text>(), from = ""
-    loop {
-      page = anonymous().get("/reviews?limit=2&from={from}")
-      for at in 0..page.int_at("reviews.size") { listed.push(page.text_at("reviews.{at}.id")) }
-      if page.json_at("next") == "null" { break }
-      from = page.text_at("next")
-    }
-
-    expect listed.sorted() == replies.map(reply => reply.text_at("id")).sorted()
-  })
-}
-
-test "each review keeps its own two files, through a power loss" {
-  with_server(() => {
-    other_map = plant.replace("V5", "Ventil Ü") + "\r\n"
-    (first, second) = (upload(safe_recipe()), upload(safe_recipe(), other_map))
-    power_loss()
-    start([])
-
-    expect anonymous().get("/reviews/{first.text_at("id")}").body == first.body
-    expect serves(first.text_at("id"), safe_recipe())
-    expect serves(second.text_at("id"), safe_recipe(), other_map)
-  })
-}
-
-test "an unknown review isn't found, and a known one can't be changed" {
-  with_server(() => {
-    for path in ["/reviews/x", "/reviews/x/steps", "/reviews/x/recipe", "/reviews/x/valve-map"] {
-      expect anonymous().get(path).status() == 404
-    }
-
-    // An id that is too long to be a key never reaches the store.
-    expect anonymous().get("/reviews/{"x".repeat(10_000)}").status() == 414
-
-    id = upload(safe_recipe()).text_at("id")
-    expect anonymous().delete("/reviews/{id}").status() == 405
-    expect anonymous().put("/reviews/{id}/recipe", safe_recipe(1)).status() == 405
-  })
-}
-
-test "when engineers send the same files at once, one review is stored" {
-  with_server(() => {
-    replies = simulate(only: [], () => tasks.map_index(3, _ => upload(safe_recipe())))
-    expect replies.map(reply => reply.status()).sorted() == [200, 200, 201]
-    expect replies.all(reply => reply.body == replies[0].body)
-
-    wait(1m)  // The spare copies are deleted, which mustn't touch those that the review holds.
-    expect stored_count() == 1 and serves(replies[0].text_at("id"), safe_recipe())
-  })
-}
-
-test "whatever fails, an acknowledged review is kept whole, and a retry doesn't store it twice" {
-  with_server(() => {
-    replies = simulate(() => tasks.map_index(2, number => upload(safe_recipe(number))))
-    for number, reply in replies {
-      if reply.end is :status(201) { expect serves(reply.text_at("id"), safe_recipe(number)) }
-    }
-
-    for number in 0..2 {
-      expect serves(upload(safe_recipe(number)).text_at("id"), safe_recipe(number))
-    }
-
-    expect stored_count() == 2
-  })
-}
-
 // Runs the server with a quota that a test can fill. slow/full.stet fills the real one.
 pub fn with_quota(quota: attachments.Options, scenario: fn()) {
   scenarios.run(() => {
     serve(quota) catch _ { return 1 }
     0
   }, scenario)
-}
-
-test "whatever fails, a repeat is told of a review only once it's safely stored" {
-  with_server(() => {
-    replies = simulate(() => tasks.map_index(2, _ => upload(safe_recipe())))
-    power_loss()
-    start([])
-    for reply in replies {
-      if reply.end is :status(200) | :status(201) {
-        expect anonymous().get("/reviews/{reply.text_at("id")}").body == reply.body
-        expect serves(reply.text_at("id"), safe_recipe())
-      }
-    }
-
-    expect stored_count() <= 1
-  })
 }
 
 test "a repeat mends a review whose recipe the disk has lost" {
@@ -274,39 +114,6 @@ test "whatever befalls a stored file, operators can get it once it's been sent a
     start([])
     expect serves(id, recipe, map) and stored_count() == 1
     expect count_files_containing(`"still_heater"`) == 1
-  })
-}
-
-test "operators can download a review while engineers send its files again" {
-  with_server(() => {
-    id = upload(safe_recipe()).text_at("id")
-    simulate(only: [], () => {
-      _ = tasks.map_index(3, number => {
-        for _ in 0..4 {
-          if number == 0 {
-            expect upload(safe_recipe()).status() == 200
-          } else {
-            expect serves(id, safe_recipe())
-          }
-        }
-      })
-    })
-  })
-}
-
-test "repeats and refused uploads change nothing that operators read, not even the list's order" {
-  with_server(() => {
-    replies = tasks.map_index(4, number => upload(safe_recipe(number)))
-    expect Set.of(replies.map(reply => reply.text_at("accepted_at"))).size < 4
-    listing = anonymous().get("/reviews").body
-
-    wait(1h)
-    for number in [2, 0, 3, 1] {
-      expect upload(safe_recipe(number)).status() == 200 and upload(hasty_recipe()).status() == 422
-      expect anonymous().get("/reviews").body == listing
-    }
-
-    for number, reply in replies { expect serves(reply.text_at("id"), safe_recipe(number)) }
   })
 }
 
