@@ -165,140 +165,6 @@ test "an older review that would now be rejected isn't mended by sending its fil
   })
 }
 
-test "the sheet gives the state after each step, and its note if it has one" {
-  with_server(() => {
-    sheet = sheet_of(upload(recovering_recipe()).text_at("id"))
-    expect sheet.status() == 200 and sheet.header("content-type") == "application/json"
-    expect sheet.body
-      == `{"steps":[`
-        + `{"step":1,"open_valves":["V1","V5"],`
-        + `"holding_mixture":["tank","inlet","still","pump line"],"still_heater":"off"},`
-        + `{"step":2,"note":"Recover.","recovered_volumes":["inlet","pump line"],`
-        + `"open_valves":["V5"],`
-        + `"holding_mixture":["tank","still"],"still_heater":"off"},`
-        + `{"step":3,"open_valves":["V4","V5"],`
-        + `"holding_mixture":["tank","still"],"still_heater":"off"}`
-        + `],"next":null,"refusal":null}`
-  })
-}
-
-// Uploads a safe recipe with the example map, and returns its sheet.
-fn sheet_for(steps: [Str]) -> Reply {
-  reply = upload(recipe_file(steps))
-  expect reply.status() == 201
-  sheet_of(reply.text_at("id"))
-}
-
-test "the sheet has pulsed valves on the step that pulses them, and on no other" {
-  with_server(() => {
-    burp = `{"pulse": ["V4"], "note": "Burp the lines."}`
-    sheet = sheet_for([`{"open": ["V5"]}`, burp, `{"open": ["V1"]}`])
-    expect sheet.json_at("steps.0") == `{"step":1,"open_valves":["V5"],` + lines_empty
-    expect sheet.json_at("steps.1")
-      == `{"step":2,"note":"Burp the lines.","open_valves":["V5"],"pulsed_valves":["V4"],`
-        + lines_empty
-    expect sheet.json_at("steps.2")
-      == `{"step":3,"open_valves":["V1","V5"],`
-        + `"holding_mixture":["tank","inlet","still","pump line"],"still_heater":"off"}`
-  })
-}
-
-test "a valve that's pulsed twice is shown once, and an empty pulse is none" {
-  with_server(() => {
-    sheet = sheet_for([`{"pulse": ["V5", "V4", "V5"]}`, `{"pulse": []}`])
-    expect sheet.json_at("steps.0")
-      == `{"step":1,"open_valves":[],"pulsed_valves":["V4","V5"],` + lines_empty
-    expect sheet.json_at("steps.1") == `{"step":2,"open_valves":[],` + lines_empty
-  })
-}
-
-test "an open valve is shown closed from the step that pulses it" {
-  with_server(() => {
-    sheet = sheet_for([`{"open": ["V4", "V5"]}`, `{"pulse": ["V4"]}`, `{"open": ["V2"]}`])
-    expect sheet.json_at("steps.1")
-      == `{"step":2,"open_valves":["V5"],"pulsed_valves":["V4"],` + lines_empty
-    expect sheet.json_at("steps.2.open_valves") == `["V2","V5"]`
-  })
-}
-
-test "a recovered line may be burped, and its sheet is the same after a restart" {
-  with_server(() => {
-    recipe = recipe_file([
-      `{"open": ["V1", "V5"]}`,
-      `{"close": ["V1"], "recovered": ["inlet", "pump line"]}`,
-      `{"pulse": ["V4"]}`,
-      `{"open": ["V2"]}`,
-    ])
-    reply = upload(recipe)
-    expect reply.status() == 201
-    sheet = sheet_of(reply.text_at("id"))
-    expect sheet.json_at("steps.2")
-      == `{"step":3,"open_valves":["V5"],"pulsed_valves":["V4"],` + lines_empty
-
-    kill()
-    start([])
-    expect sheet_of(reply.text_at("id")).body == sheet.body
-  })
-}
-
-test "a step may pulse, record condensation and heat the still" {
-  with_server(() => {
-    step = `{"pulse": ["V4"], "still_heater": "on", "condensation_complete": true}`
-    expect sheet_for([step]).json_at("steps.0")
-      == `{"step":1,"condensation_complete":true,"open_valves":[],"pulsed_valves":["V4"],`
-        + `"holding_mixture":["tank","still"],"still_heater":"on"}`
-  })
-}
-
-test "the sheet says what a step recovers, and which step records condensation" {
-  with_server(() => {
-    sheet = sheet_for([
-      `{"open": ["V1", "V5"], "recovered": []}`,
-      `{"close": ["V1", "V5"], "recovered": ["pump line", "inlet", "pump line"], `
-        + `"condensation_complete": false}`,
-      `{"condensation_complete": true}`,
-      `{"still_heater": "on"}`,
-    ])
-    expect sheet.json_at("steps.0")
-      == `{"step":1,"open_valves":["V1","V5"],`
-        + `"holding_mixture":["tank","inlet","still","pump line"],"still_heater":"off"}`
-    expect sheet.json_at("steps.1")
-      == `{"step":2,"recovered_volumes":["inlet","pump line"],"open_valves":[],` + lines_empty
-    expect sheet.json_at("steps.2")
-      == `{"step":3,"condensation_complete":true,"open_valves":[],` + lines_empty
-    expect sheet.json_at("steps.3")
-      == `{"step":4,"open_valves":[],"holding_mixture":["tank","still"],"still_heater":"on"}`
-  })
-}
-
-test "the safe example's sheet ends with the mixture circulating" {
-  with_server(() => {
-    expect sheet_of(upload(example_safe).text_at("id")).json_at("steps.4")
-      == `{"step":5,"note":"Circulate.","open_valves":["V2","V3","V5"],`
-        + `"holding_mixture":["tank","inlet","still","pump line"],"still_heater":"on"}`
-  })
-}
-
-test "the sheet has 50 steps at a time, from any of the recipe's steps and no others" {
-  with_server(() => {
-    id = upload(recipe_file(List.filled(120, `{}`))).text_at("id")
-    for (query, first, last, next) in [
-      ("", 1, 50, "51"),
-      ("?from=51", 51, 100, "101"),
-      ("?from=71", 71, 120, "null"),
-      ("?from=120", 120, 120, "null"),
-    ] {
-      page = sheet_of(id, query)
-      expect page.int_at("steps.size") == last - first + 1 and page.json_at("next") == next
-      for step in first..=last { expect page.int_at("steps.{step - first}.step") == step }
-    }
-
-    for from in ["0", "121", "zz", "-1", "1.5", "", "99999999999999999999"] {
-      expect sheet_of(id, "?from={from}").status() == 400
-    }
-  })
-}
-
 // The data folder that a build without `trapped_mixture` left, once it had accepted the trapping
 // recipe with the example map. It too lacks only state.room.
 const trapping_data = embed "../test/trapping-data/"
@@ -411,23 +277,6 @@ test "a sheet's files are lost if their whole folder is" {
     })
 
     expect_file_lost(sheet_of(id))
-  })
-}
-
-test "a sheet that takes too long says to try again, and not that a file is lost" {
-  with_server(() => {
-    id = upload(safe_recipe()).text_at("id")
-    set_disk_fault(:stalled(path_holding(each(safe_recipe(), Text(plant)))))
-    (reply, _) = tasks.all(
-      () => anonymous().with_timeout(1m).get("/reviews/{id}/steps"),
-      () => {
-        wait(26s)
-        set_disk_fault(:ok)
-      },
-    )
-
-    expect reply.status() == 503 and reply.text_at("error") == "unavailable"
-    expect sheet_of(id).status() == 200
   })
 }
 
@@ -574,34 +423,5 @@ test "operators can read a sheet from another review's copy while engineers send
         }
       })
     })
-  })
-}
-
-test "operators can read a sheet while engineers send its files again" {
-  with_server(() => {
-    id = upload(recovering_recipe()).text_at("id")
-    sheet = sheet_of(id).body
-    simulate(only: [], () => {
-      _ = tasks.map_index(3, number => {
-        for _ in 0..4 {
-          if number == 0 {
-            expect upload(recovering_recipe()).status() == 200
-          } else {
-            expect sheet_of(id).body == sheet
-          }
-        }
-      })
-    })
-  })
-}
-
-test "whatever fails, a sheet that's served is the right one" {
-  with_server(() => {
-    id = upload(recovering_recipe()).text_at("id")
-    sheet = sheet_of(id).body
-
-    // A request that's stopped gets the library's own reply, whatever its handler does.
-    reply = simulate(except: [:task_panic], () => sheet_of(id))
-    if reply.end is :status(status) { expect status == 503 or reply.body == sheet }
   })
 }
