@@ -150,7 +150,7 @@ Earlier versions of the service accepted recoveries that could be refilled, or d
 - Every `message`, the `error` of a 400, and whether an accepted upload gets 200 or 201, and with what body.
 - How ids are made, listing, and that downloads give the reviewed files, through crashes, disk faults and simultaneous uploads.
 - That a file which the disk has lost or damaged is never served as whole, and that sending it again mends it.
-- That an older review is still listed and served, before and after its files get a 422. The tests start on test/older-data, test/trapping-data and test/refilling-data, which earlier versions wrote.
+- That an older review is still listed and served, before and after its files get a 422. The tests start on the three folders in test/older-data, which earlier versions wrote.
 - The limits on an upload's size and on the rate of uploads, and that the largest uploads and sheets are answered.
 - The refusals when the disk or the quota is full. The gate fills a small quota, and slow/full.stet fills the real one, which needs over 1 GiB of free disk:
 
