@@ -1,6 +1,6 @@
 // The ways to run the real server on a simulated network, disk and clock. A test that does so is a
 // scene, and scenes/ has a file of them for each subject.
-import server/scenarios
+import server/scenarios { anonymous }
 import ./samples { example_leaky, example_recovering, example_safe }
 import ./scenes/helpers { upload }
 
@@ -25,6 +25,13 @@ pub fn with_data(folder: [(Str, [u8])], scenario: fn()) {
   paths = folder.map(file => "data/{file.0}")
   files = List.filled_by(paths.size, at => (paths[at][..], folder[at].1))
   scenarios.run(main, files: files, scenario)
+}
+
+test "the health check says ok" {
+  with_server(() => {
+    reply = anonymous().get("/healthz")
+    expect reply.status() == 200 and reply.body == "ok"
+  })
 }
 
 test "the examples get the replies that README.md shows" {

@@ -6,7 +6,8 @@ import server/scenarios { anonymous, power_loss, remove_file, start, wait }
 import ../main { with_data }
 import ../samples { example_safe, hasty_recipe, recipe_file, refilling_steps, trapping_recipe }
 import ./helpers {
-  expect_hasty_rejection, lines_empty, path_holding, serves, sheet_of, trapping_refusal, upload,
+  expect_file_lost, expect_hasty_rejection, lines_empty, path_holding, serves, sheet_of,
+  trapping_refusal, upload,
 }
 
 with scenarios
@@ -66,8 +67,12 @@ test "an older review's sheet stops before an unsafe changeover too" {
 const trapping_data = embed "../../test/older-data/trapping/"
 const trapping_id = "272d8a013abefd5c4419a153f733477d"
 
-fn expect_trapping_review() {
+fn expect_trapping_review_listed() {
   expect_only_review(trapping_id, 3, "2027-01-07T15:03:29.215Z")
+}
+
+fn expect_trapping_review_served() {
+  expect_trapping_review_listed()
   expect serves(trapping_id, trapping_recipe())
 
   filled = `"holding_mixture":["tank","inlet","still","pump line"],"still_heater":"off"}`
@@ -84,7 +89,7 @@ fn expect_trapping_review() {
 
 test "an older review that traps mixture stays, and its sheet stops short with today's refusal" {
   with_data(trapping_data, () => {
-    expect_trapping_review()
+    expect_trapping_review_served()
 
     again = upload(trapping_recipe())
     expect again.status() == 422 and again.body == trapping_refusal
@@ -92,7 +97,19 @@ test "an older review that traps mixture stays, and its sheet stops short with t
     power_loss()
     start([])
 
-    expect_trapping_review()
+    expect_trapping_review_served()
+  })
+}
+
+test "an older review that traps mixture goes on getting file_lost, though its files are sent" {
+  with_data(trapping_data, () => {
+    remove_file(path_holding(trapping_recipe()))
+    expect_file_lost(sheet_of(trapping_id))
+
+    again = upload(trapping_recipe())
+    expect again.status() == 422 and again.text_at("error") == "trapped_mixture"
+    expect_trapping_review_listed()
+    expect_file_lost(sheet_of(trapping_id))
   })
 }
 

@@ -121,6 +121,17 @@ test "a step may pulse, record condensation and heat the still" {
   })
 }
 
+test "a heater that a step sets to null stays as it was" {
+  with_server(() => {
+    sheet = sheet_for([
+      `{"condensation_complete":true,"still_heater":"on"}`,
+      `{"still_heater":null}`,
+      `{"still_heater":"off"}`,
+    ])
+    expect List.filled_by(3, at => sheet.text_at("steps.{at}.still_heater")) == ["on", "on", "off"]
+  })
+}
+
 test "the sheet has 50 steps at a time, from any of the recipe's steps and no others" {
   with_server(() => {
     id = upload(recipe_file(List.filled(120, `{}`))).text_at("id")
@@ -138,6 +149,17 @@ test "the sheet has 50 steps at a time, from any of the recipe's steps and no ot
     for from in ["0", "121", "zz", "-1", "1.5", "", "99999999999999999999"] {
       expect sheet_of(id, "?from={from}").status() == 400
     }
+  })
+}
+
+// The search for a sheet's files works out their size on the disk, which goes by chunks of 64 KiB.
+test "a sheet is the same when its files are padded to the edge of a chunk" {
+  size = each(65_535, 65_536, 65_537, 131_072)
+  with_server(() => {
+    sheet = sheet_of(upload(example_safe).text_at("id"))
+    padded = upload(example_safe.pad_end(size), plant.pad_end(size))
+    expect padded.status() == 201
+    expect sheet.status() == 200 and sheet_of(padded.text_at("id")).body == sheet.body
   })
 }
 

@@ -2,8 +2,8 @@
 import tasks
 import server/scenarios { anonymous, count_writes_containing, power_loss, start, wait }
 import ../main { with_server }
-import ../samples { hasty_recipe, plant, recipe_file, safe_recipe }
-import ./helpers { serves, stored_count, upload }
+import ../samples { example_safe, hasty_recipe, plant, recipe_file, safe_recipe }
+import ./helpers { serves, sheet_of, stored_count, upload }
 
 with scenarios
 
@@ -40,6 +40,18 @@ test "the same files are one review, and another map makes another" {
     expect again.status() == 200 and again.body == first.body
     expect upload(safe_recipe(), plant.replace("V5", "V6")).status() == 201
     expect stored_count() == 2
+  })
+}
+
+test "a byte order mark makes another review with the same sheet, and stays in its file" {
+  marked = "\u{feff}{example_safe}"
+  with_server(() => {
+    plain_id = upload(example_safe).text_at("id")
+    reply = upload(marked)
+    id = reply.text_at("id")
+    expect reply.status() == 201 and id != plain_id
+    expect sheet_of(id).status() == 200 and sheet_of(id).body == sheet_of(plain_id).body
+    expect serves(id, marked)
   })
 }
 

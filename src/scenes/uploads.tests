@@ -70,6 +70,23 @@ test "a malformed file is refused with the reason" {
   })
 }
 
+test "a list of valves can't be null" {
+  with_server(() => {
+    reply = upload(recipe_file([`{"open":null}`]))
+    expect reply.status() == 400 and reply.text_at("error") == "bad_recipe"
+  })
+}
+
+test "a malformed recipe is reported before a malformed map, and that before an unknown valve" {
+  with_server(() => {
+    both = upload("[]", "[]")
+    expect both.status() == 400 and both.text_at("error") == "bad_recipe"
+
+    map = upload(recipe_file([`{"open":["V9"]}`]), "[]")
+    expect map.status() == 400 and map.text_at("error") == "bad_valve_map"
+  })
+}
+
 // Returns a name of this many bytes, which ends in a letter that takes two.
 fn name_of_size(size: Size) -> Text { "x".repeat(size - 2) + "ü" }
 
