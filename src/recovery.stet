@@ -1,6 +1,6 @@
 // Whether the volumes that a step lists can have been pumped back into the tank.
 import bitset { BitSet }
-import ./leaks { is_joined }
+import ./paths { is_joined }
 import ./valve_map { ValveMap }
 
 // Each volume that can't be recovered, once, in the step's order, and what's wrong.
@@ -55,7 +55,7 @@ pub fn check(
 
   if listed.is_empty() { return none }
 
-  tank_side = leaks.spread(map, before, BitSet.of([map.mixture_tank]))
+  tank_side = paths.spread(map, before, BitSet.of([map.mixture_tank]))
   if pumping_fault(map, listed, tank_side, before, during, after) is some(fault) {
     return BadRecovery { volumes: Set.of(listed).keys(), fault }
   }
@@ -85,7 +85,7 @@ fn check_volumes(
   others.add(map.mixture_tank)
   others.add(map.still)
 
-  joined_to_others = leaks.spread(map, after, others)
+  joined_to_others = paths.spread(map, after, others)
   offending = listed.filter(volume => not tank_side.has(volume) or joined_to_others.has(volume))
   first = try offending.first()
 
@@ -94,7 +94,7 @@ fn check_volumes(
   } else if not tank_side.has(first) {
     :no_path_to_tank
   } else {
-    chain = leaks.find_chain(map, after, others, first) else panic("it's joined to one of them")
+    chain = paths.find_chain(map, after, others, first) else panic("it's joined to one of them")
     :left_open(chain.volumes[0])
   }
 
@@ -129,12 +129,12 @@ fn pumping_fault(
 
   var stranded = copy tank_side
   stranded.remove_all(BitSet.of(listed))
-  stranded.remove_all(leaks.spread(map, after, BitSet.of([map.mixture_tank])))
+  stranded.remove_all(paths.spread(map, after, BitSet.of([map.mixture_tank])))
   :strands_volume(try stranded.first_from(0))
 }
 
 spec fn is_tank_side(volumes: BitSet, map: ValveMap, before: BitSet) -> Bool {
-  leaks.are_volumes(volumes, map) and every volume: Size {
+  paths.are_volumes(volumes, map) and every volume: Size {
     volumes.has(volume) == is_joined(map.mixture_tank, volume, map, before)
   }
 }

@@ -9,7 +9,7 @@ import server/rate
 import server/verbs { Verbs }
 import ./archive
 import ./documents { Name }
-import ./leaks { Chain }
+import ./paths { Chain }
 import ./recipe
 import ./review { Rejection, Verdict }
 import ./sheet

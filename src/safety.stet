@@ -3,7 +3,7 @@ part proofs/safety
 
 import bitset { BitSet }
 import ./documents { Name }
-import ./leaks { Chain, Trail }
+import ./paths { Chain, Trail }
 import ./recipe { Step }
 import ./recovery { BadRecovery }
 import ./valve_map { ValveMap }
@@ -86,9 +86,9 @@ pub fn Plant.do_last_step(edit self, map: ValveMap, done: [Step]) -> Danger? {
   proof spreading_agrees(@holding, open_at_once, done, map)
 
   // The tank and the still always hold mixture, so any leak from them is found here too.
-  if leaks.find_chain(map, open_at_once, @holding, map.pump_exhaust) is some(trapped) {
-    if leaks.find_leak(map, @open) is some(chain) { return :leak(chain) }
-    if leaks.find_leak(map, open_at_once) is some(chain) { return :changeover(chain) }
+  if paths.find_chain(map, open_at_once, @holding, map.pump_exhaust) is some(trapped) {
+    if paths.find_leak(map, @open) is some(chain) { return :leak(chain) }
+    if paths.find_leak(map, open_at_once) is some(chain) { return :changeover(chain) }
     return :trapped(trapped, @filled_at[trapped.volumes[0]])
   }
 
@@ -102,7 +102,7 @@ pub fn Plant.do_last_step(edit self, map: ValveMap, done: [Step]) -> Danger? {
     return :bad_recovery(bad)
   }
 
-  reached = leaks.spread(map, open_at_once, @holding)
+  reached = paths.spread(map, open_at_once, @holding)
   record_filling(edit @filled_at, @holding, reached, done.size)
   @holding.add_all(reached)
   @holding.remove_all(BitSet.of(recovered))
@@ -149,7 +149,7 @@ pub spec fn Plant.is_left_by(self, done: [Step], map: ValveMap) -> Bool {
     and (every number: Int {
       if @open.has(number) { 0 <= number < map.valves.size }
     })
-    and leaks.are_volumes(@holding, map)
+    and paths.are_volumes(@holding, map)
     and @filled_at.size == map.volumes.size
     and (every volume in 0..map.volumes.size {
       @holding.has(volume) == holds_after(done, volume, map)

@@ -2,7 +2,7 @@
 part of safety
 
 proof fn spreading_agrees(holding: BitSet, open: BitSet, done: [Step], map: ValveMap) {
-  require not done.is_empty(), leaks.are_volumes(holding, map)
+  require not done.is_empty(), paths.are_volumes(holding, map)
   require every volume in 0..map.volumes.size {
     holding.has(volume) == holds_after(done[..done.size - 1], volume, map)
   }
@@ -12,7 +12,7 @@ proof fn spreading_agrees(holding: BitSet, open: BitSet, done: [Step], map: Valv
   }
 
   claim every volume: Size {
-    leaks.is_joined_to_any(holding, volume, map, open) == is_reached_during(done, volume, map)
+    paths.is_joined_to_any(holding, volume, map, open) == is_reached_during(done, volume, map)
   }
 
   // A volume that holds mixture keeps it.
@@ -22,7 +22,7 @@ proof fn spreading_agrees(holding: BitSet, open: BitSet, done: [Step], map: Valv
 
   prove every from: Size {
     every to: Size {
-      leaks.is_joined(from, to, map, open) == may_be_joined_during(done, from, to, map)
+      paths.is_joined(from, to, map, open) == may_be_joined_during(done, from, to, map)
     }
   }
 
@@ -45,7 +45,7 @@ proof fn paths_agree(open: BitSet, done: [Step], map: ValveMap) {
   require every number, valve in map.valves { open.has(number) == is_open_after(done, valve.name) }
   claim every from: Size {
     every to: Size {
-      leaks.is_joined(from, to, map, open) == is_joined_after(done, from, to, map)
+      paths.is_joined(from, to, map, open) == is_joined_after(done, from, to, map)
     }
   }
 }

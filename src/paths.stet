@@ -1,4 +1,5 @@
-// Follows the open valves, to find where gas can spread, and along which chain.
+// Searches the plant through any set of open valves, to find which volumes are joined, and by which
+// chain. Leaks, the spreading of mixture and recoveries are all worked out with it.
 import bitset { BitSet }
 import ./valve_map { ValveMap }
 
