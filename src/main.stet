@@ -11,6 +11,7 @@ import server/http
 import server/saved_state
 import ./archive
 import ./handover { Handover }
+import ./harms  // No code calls it, but this makes its claims part of the program.
 import ./routes
 import ./state { database }
 
