@@ -7,12 +7,13 @@ import ./documents { Name }
 import ./paths { Chain, Trail }
 import ./recipe { Step }
 import ./safety {
-  Hazard, can_recover, first_hazard, holds_after, is_badly_recovered, is_joined_after,
-  is_last_step_safe, is_on_tank_side, is_open_after, is_reached_during, is_recovered,
-  is_safe_through, last_filled_at, leaks_after, may_be_joined_during, may_be_open_during,
-  may_leak_during, names_known_valves, names_known_volumes, pumps_safely, stays_put,
+  can_recover, holds_after, is_badly_recovered, is_joined_after, is_last_step_safe, is_on_tank_side,
+  is_open_after, is_reached_during, is_recovered, is_safe_through, last_filled_at, leaks_after,
+  may_be_joined_during, may_be_open_during, may_leak_during, names_known_valves,
+  names_known_volumes, pumps_safely, stays_put,
 }
 import ./valve_map { ValveMap }
+import ./walk { Hazard, first_hazard }
 
 // Whether `moved` is how far a step may have got. A pulsed valve may be open, or closed again.
 pub spec fn is_partway(moved: Step, step: Step) -> Bool {

@@ -1,8 +1,9 @@
 // Reviews an upload, from its two files to a verdict.
 import ./documents { Name }
 import ./recipe
-import ./safety { Hazard }
+import ./safety
 import ./valve_map { ValveMap }
+import ./walk { Hazard }
 
 pub type Verdict =
   | accepted(Accepted)
@@ -60,7 +61,7 @@ pub fn judge(recipe_file: [u8], map_file: [u8]) -> Verdict {
 
   claim if result is :rejected(rejection) {
     identical(rejection.map, valve_map.parse(map_file))
-      and safety.first_hazard(rejection.map, recipe.parse(recipe_file).steps) == rejection.hazard
+      and walk.first_hazard(rejection.map, recipe.parse(recipe_file).steps) == rejection.hazard
   }
 
   claim if result is :unknown_valves(names) {
@@ -82,7 +83,7 @@ pub fn judge(recipe_file: [u8], map_file: [u8]) -> Verdict {
   volumes = cooldown.unknown_volumes(map)
   if not volumes.is_empty() { return :unknown_volumes(volumes) }
 
-  if safety.first_hazard(map, cooldown.steps) is some(hazard) {
+  if walk.first_hazard(map, cooldown.steps) is some(hazard) {
     return :rejected(Rejection { hazard, map })
   }
 

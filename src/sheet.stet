@@ -3,9 +3,10 @@ import json { Json }
 import ./documents { Name }
 import ./recipe { Step, Switch }
 import ./review { Verdict }
-import ./safety { Plant }
+import ./safety
 import ./valve_map { ValveMap }
 import ./valve_states
+import ./walk { Plant }
 
 const page_size = 50
 

@@ -1,38 +1,7 @@
-// Ties the bit sets that the walk searches to the rules, which are in the recipe's own names.
+// Lemmas that follow from the definition alone.
 part of safety
 
-proof fn spreading_agrees(holding: BitSet, open: BitSet, done: [Step], map: ValveMap) {
-  require not done.is_empty(), paths.are_volumes(holding, map)
-  require every volume in 0..map.volumes.size {
-    holding.has(volume) == holds_after(done[..done.size - 1], volume, map)
-  }
-
-  require every number, valve in map.valves {
-    open.has(number) == may_be_open_during(done, valve.name)
-  }
-
-  claim every volume: Size {
-    paths.is_joined_to_any(holding, volume, map, open) == is_reached_during(done, volume, map)
-  }
-
-  // A volume that holds mixture keeps it.
-  claim every volume: Size {
-    if holding.has(volume) { is_reached_during(done, volume, map) }
-  }
-
-  prove every from: Size {
-    every to: Size {
-      paths.is_joined(from, to, map, open) == may_be_joined_during(done, from, to, map)
-    }
-  }
-
-  prove every volume: Size {
-    if holding.has(volume) { is_reached_during(done, volume, map) }
-  } by {
-    stays_put(done, volume, map)
-  }
-}
-
+// Mixture that a step begins with is still there during it.
 pub proof fn stays_put(done: [Step], volume: Size, map: ValveMap) {
   require not done.is_empty(), volume < map.volumes.size
   require holds_after(done[..done.size - 1], volume, map)
@@ -41,45 +10,8 @@ pub proof fn stays_put(done: [Step], volume: Size, map: ValveMap) {
   prove Trail { volumes: [volume], valves: [] }.leads(volume, volume, map)
 }
 
-proof fn paths_agree(open: BitSet, done: [Step], map: ValveMap) {
-  require every number, valve in map.valves { open.has(number) == is_open_after(done, valve.name) }
-  claim every from: Size {
-    every to: Size {
-      paths.is_joined(from, to, map, open) == is_joined_after(done, from, to, map)
-    }
-  }
-}
-
-proof fn recovery_agrees(
-  listed: [Size],
-  before: BitSet,
-  during: BitSet,
-  after: BitSet,
-  done: [Step],
-  map: ValveMap,
-) {
-  require not done.is_empty()
-  require every volume: Size { listed.has(volume) == is_recovered(done, volume, map) }
-  require every number, valve in map.valves {
-    before.has(number) == is_open_after(done[..done.size - 1], valve.name)
-      and during.has(number) == may_be_open_during(done, valve.name)
-      and after.has(number) == is_open_after(done, valve.name)
-  }
-
-  claim every volume: Size {
-    (listed.has(volume)
-        and not (recovery.is_pumping_safe(listed, map, before, during, after)
-          and recovery.is_recoverable(volume, listed, map, before, after)))
-      == is_badly_recovered(done, volume, map)
-  }
-
-  // The two sides differ only in how they say that a valve is open, before the step and after it.
-  paths_agree(before, done[..done.size - 1], map)
-  paths_agree(after, done, map)
-}
-
 // The tank and the still hold mixture, so a leak from either would take it to the exhaust.
-proof fn no_leak_is_missed(done: [Step], map: ValveMap) {
+pub proof fn no_leak_is_missed(done: [Step], map: ValveMap) {
   require not done.is_empty(), not is_reached_during(done, map.pump_exhaust, map)
   claim is_tight(done, map)
 
