@@ -6,13 +6,6 @@ import ./valve_map { ValveMap }
 // A path through the plant, in which `valves[i]` is between `volumes[i]` and `volumes[i + 1]`.
 pub data Chain { volumes: List<Size>, valves: List<Size> }
 
-// Whether mixture would reach the exhaust along this chain, if all of its valves were open.
-pub spec fn Chain.vents_mixture(self, map: ValveMap) -> Bool {
-  @is_path(map)
-    and (@volumes[0] == map.mixture_tank or @volumes[0] == map.still)
-    and @volumes[@valves.size] == map.pump_exhaust
-}
-
 pub spec fn Chain.is_path(self, map: ValveMap) -> Bool {
   @volumes.size == @valves.size + 1 and every at, valve in @valves {
     valve < map.valves.size and map.valves[valve].joins(@volumes[at], @volumes[at + 1])
@@ -51,24 +44,6 @@ pub spec fn is_joined(from: Size, to: Size, map: ValveMap, open: BitSet) -> Bool
 
 pub spec fn is_joined_to_any(sources: BitSet, to: Size, map: ValveMap, open: BitSet) -> Bool {
   any source: Size { sources.has(source) and is_joined(source, to, map, open) }
-}
-
-// Returns one of the shortest open chains from the tank or the still to the exhaust.
-pub fn find_leak(map: ValveMap, open: BitSet) -> Chain? {
-  claim terminates
-  claim if result is some(chain) { chain.vents_mixture(map) and chain.is_open(open) }
-  claim if result is none {
-    every chain: Chain { not (chain.vents_mixture(map) and chain.is_open(open)) }
-  }
-
-  found = find_chain(map, open, BitSet.of([map.mixture_tank, map.still]), map.pump_exhaust)
-  prove every chain: Chain {
-    if chain.vents_mixture(map) and chain.is_open(open) { found is not none }
-  } by {
-    prove chain.trail().leads(chain.volumes[0], map.pump_exhaust, map)
-  }
-
-  found
 }
 
 // Returns one of the shortest open chains from any of `sources` to `end`.

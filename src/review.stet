@@ -28,7 +28,7 @@ pub type Accepted {
 
 // The map gives the names of the valves and volumes in the hazard.
 pub type Rejection { pub readonly hazard: Hazard, pub readonly map: ValveMap }
-  claim if @hazard.danger is :leak(chain) | :changeover(chain) { chain.vents_mixture(@map) }
+  claim if @hazard.danger is :leak(chain) | :changeover(chain) { safety.vents_mixture(chain, @map) }
   claim if @hazard.danger is :trapped(chain, _) {
     chain.is_path(@map) and chain.volumes[0] < @map.volumes.size
   }

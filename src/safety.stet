@@ -45,13 +45,20 @@ pub spec fn is_tight(done: [Step], map: ValveMap) -> Bool {
 }
 
 pub spec fn leaks_after(done: [Step], chain: Chain, map: ValveMap) -> Bool {
-  chain.vents_mixture(map)
+  vents_mixture(chain, map)
     and every valve in chain.valves { is_open_after(done, map.valves[valve].name) }
 }
 
 pub spec fn may_leak_during(done: [Step], chain: Chain, map: ValveMap) -> Bool {
-  chain.vents_mixture(map)
+  vents_mixture(chain, map)
     and every valve in chain.valves { may_be_open_during(done, map.valves[valve].name) }
+}
+
+// Whether mixture would reach the exhaust along this chain, if all of its valves were open.
+pub spec fn vents_mixture(chain: Chain, map: ValveMap) -> Bool {
+  chain.is_path(map)
+    and (chain.volumes[0] == map.mixture_tank or chain.volumes[0] == map.still)
+    and chain.volumes[chain.valves.size] == map.pump_exhaust
 }
 
 // Whether the chain can take mixture to the exhaust in the last step, from a volume that held it.

@@ -10,7 +10,7 @@ import ./safety {
   is_last_step_safe, is_open_after, is_reached_during, is_recovered, is_safe_through, is_tight,
   keeps_mixture, last_filled_at, leaks_after, may_be_joined_during, may_be_open_during,
   may_leak_during, may_vent_during, names_known_valves, names_known_volumes, no_leak_is_missed,
-  recovers_validly, stays_put,
+  recovers_validly, stays_put, vents_mixture,
 }
 import ./valve_map { ValveMap }
 import ./valve_states
@@ -93,8 +93,8 @@ pub fn Plant.do_last_step(edit self, map: ValveMap, done: [Step]) -> Danger? {
 
   // The tank and the still always hold mixture, so any leak from them is found here too.
   if paths.find_chain(map, open_at_once, @holding, map.pump_exhaust) is some(trapped) {
-    if paths.find_leak(map, @open) is some(chain) { return :leak(chain) }
-    if paths.find_leak(map, open_at_once) is some(chain) { return :changeover(chain) }
+    if find_leak(map, @open) is some(chain) { return :leak(chain) }
+    if find_leak(map, open_at_once) is some(chain) { return :changeover(chain) }
     return :trapped(trapped, @filled_at[trapped.volumes[0]])
   }
 
@@ -125,6 +125,24 @@ pub fn Plant.do_last_step(edit self, map: ValveMap, done: [Step]) -> Danger? {
   if @is_heater_on and not @is_condensed { return :early_heater }
 
   none
+}
+
+// Returns one of the shortest open chains from the tank or the still to the exhaust.
+fn find_leak(map: ValveMap, open: BitSet) -> Chain? {
+  claim terminates
+  claim if result is some(chain) { vents_mixture(chain, map) and chain.is_open(open) }
+  claim if result is none {
+    every chain: Chain { not (vents_mixture(chain, map) and chain.is_open(open)) }
+  }
+
+  found = paths.find_chain(map, open, BitSet.of([map.mixture_tank, map.still]), map.pump_exhaust)
+  prove every chain: Chain {
+    if vents_mixture(chain, map) and chain.is_open(open) { found is not none }
+  } by {
+    prove chain.trail().leads(chain.volumes[0], map.pump_exhaust, map)
+  }
+
+  found
 }
 
 fn record_filling(edit filled_at: List<Size>, held: BitSet, reached: BitSet, step: Size) {
