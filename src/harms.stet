@@ -7,10 +7,10 @@ import ./documents { Name }
 import ./paths { Chain, Trail }
 import ./recipe { Step }
 import ./safety {
-  can_recover, holds_after, is_badly_recovered, is_joined_after, is_last_step_safe, is_on_tank_side,
-  is_open_after, is_reached_during, is_recovered, is_safe_through, last_filled_at, leaks_after,
-  may_be_joined_during, may_be_open_during, may_leak_during, names_known_valves,
-  names_known_volumes, pumps_safely, stays_put,
+  can_recover, holds_after, is_badly_recovered, is_joined_after, is_last_step_safe,
+  is_listed_as_recovered, is_on_tank_side, is_open_after, is_reached_during, is_safe_through,
+  last_filled_at, leaks_after, may_be_joined_during, may_be_open_during, may_leak_during,
+  names_known_valves, names_known_volumes, pumps_safely, stays_put,
 }
 import ./valve_map { ValveMap }
 import ./walk { Hazard, first_hazard }
@@ -56,7 +56,8 @@ pub spec fn can_get_to(volume: Size, done: [Step], crossings: Int, map: ValveMap
   earlier = done[..done.size - 1]
   volume == map.mixture_tank
     or volume == map.still
-    or (can_get_to(volume, earlier, crossings, map) and not is_recovered(earlier, volume, map))
+    or (can_get_to(volume, earlier, crossings, map)
+      and not is_listed_as_recovered(earlier, volume, map))
     or (crossings > 0 and any from in 0..map.volumes.size {
       can_get_to(from, done, crossings - 1, map) and can_cross(from, volume, earlier, last, map)
     })
@@ -93,17 +94,17 @@ pub proof fn no_order_refills(
   source: Size,
 ) {
   require recipe.is_well_formed(steps), is_safe_through(steps.size, steps, map), at < steps.size
-  require is_recovered(steps[..at + 1], volume, map), is_partway(moved, steps[at])
+  require is_listed_as_recovered(steps[..at + 1], volume, map), is_partway(moved, steps[at])
   require source < map.volumes.size, is_joined_after(steps[..at] + [moved], source, volume, map)
   claim source != map.still
-  claim (source != map.mixture_tank and is_recovered(steps[..at + 1], source, map))
+  claim (source != map.mixture_tank and is_listed_as_recovered(steps[..at + 1], source, map))
     or is_pumped_throughout(source, steps[..at], steps[at], map)
 
   spec done = steps[..at + 1]
   prove is_last_step_safe(done, map) and not is_badly_recovered(done, volume, map)
   prove may_be_joined_during(done, source, volume, map)
   tank_side_is_sealed(done, source, volume, map)
-  if source == map.mixture_tank or not is_recovered(done, source, map) {
+  if source == map.mixture_tank or not is_listed_as_recovered(done, source, map) {
     stays_open_to_tank(done, source, map)
   }
 }

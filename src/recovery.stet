@@ -43,13 +43,13 @@ pub fn check(
     bad.fits(map) and every volume: Size {
       bad.volumes.has(volume)
         == (listed.has(volume)
-          and not (is_pumping_safe(listed, map, before, during, after)
-            and is_recoverable(volume, listed, map, before, after)))
+          and not (pumps_safely_in_bits(listed, map, before, during, after)
+            and can_recover_in_bits(volume, listed, map, before, after)))
     }
   } else {
     every volume in listed {
-      is_pumping_safe(listed, map, before, during, after)
-        and is_recoverable(volume, listed, map, before, after)
+      pumps_safely_in_bits(listed, map, before, during, after)
+        and can_recover_in_bits(volume, listed, map, before, after)
     }
   }
 
@@ -71,14 +71,14 @@ fn check_volumes(
   after: BitSet,
 ) -> BadRecovery? {
   proved require every volume in listed { volume < map.volumes.size }
-  proved require is_tank_side(tank_side, map, before)
+  proved require is_tank_side_in_bits(tank_side, map, before)
   claim if result is some(bad) {
     bad.fits(map) and every volume: Size {
       bad.volumes.has(volume)
-        == (listed.has(volume) and not is_recoverable(volume, listed, map, before, after))
+        == (listed.has(volume) and not can_recover_in_bits(volume, listed, map, before, after))
     }
   } else {
-    every volume in listed { is_recoverable(volume, listed, map, before, after) }
+    every volume in listed { can_recover_in_bits(volume, listed, map, before, after) }
   }
 
   var others = BitSet.of(listed).complement(map.volumes.size)
@@ -115,8 +115,8 @@ fn pumping_fault(
     if during.has(valve) { 0 <= valve < map.valves.size }
   }
 
-  proved require is_tank_side(tank_side, map, before)
-  claim (result is none) == is_pumping_safe(listed, map, before, during, after)
+  proved require is_tank_side_in_bits(tank_side, map, before)
+  claim (result is none) == pumps_safely_in_bits(listed, map, before, during, after)
 
   if tank_side.has(map.still) { return :pumps_still }
 
@@ -133,13 +133,20 @@ fn pumping_fault(
   :strands_volume(try stranded.first_from(0))
 }
 
-spec fn is_tank_side(volumes: BitSet, map: ValveMap, before: BitSet) -> Bool {
+// The rules of recovery again. safety.stet defines them by a recipe's steps and names, for people
+// to audit. The code here sees only one step's bit sets, so its claims need them in those terms
+// too. `recovery_agrees` in proofs/walk.stet proves that the two sets give the same answers. Keep
+// them apart, so that a slip in either fails that proof.
+
+// Whether these are just the volumes that are `safety.is_on_tank_side`.
+spec fn is_tank_side_in_bits(volumes: BitSet, map: ValveMap, before: BitSet) -> Bool {
   paths.are_volumes(volumes, map) and every volume: Size {
     volumes.has(volume) == is_joined(map.mixture_tank, volume, map, before)
   }
 }
 
-pub spec fn is_pumping_safe(
+// The counterpart of `safety.pumps_safely`.
+pub spec fn pumps_safely_in_bits(
   listed: [Size],
   map: ValveMap,
   before: BitSet,
@@ -160,7 +167,8 @@ pub spec fn is_pumping_safe(
     }
 }
 
-pub spec fn is_recoverable(
+// The counterpart of `safety.can_recover`.
+pub spec fn can_recover_in_bits(
   volume: Size,
   listed: [Size],
   map: ValveMap,

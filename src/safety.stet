@@ -77,7 +77,7 @@ pub spec fn holds_after(done: [Step], volume: Size, map: ValveMap) -> Bool {
 
   volume == map.mixture_tank
     or volume == map.still
-    or (is_reached_during(done, volume, map) and not is_recovered(done, volume, map))
+    or (is_reached_during(done, volume, map) and not is_listed_as_recovered(done, volume, map))
 }
 
 // In the last step, mixture spreads from every volume that held it, which includes staying there.
@@ -104,8 +104,11 @@ pub spec fn last_filled_at(done: [Step], volume: Size, map: ValveMap) -> Int {
   if holds_after(earlier, volume, map) { last_filled_at(earlier, volume, map) } else { done.size }
 }
 
-// Whether the last step lists this volume.
-pub spec fn is_recovered(done: [Step], volume: Size, map: ValveMap) -> Bool {
+// The rules of recovery. These are the definition. recovery.stet repeats three of them for its bit
+// sets, under names that end in `_in_bits`, and says why.
+
+// Whether the last step lists this volume, which doesn't mean that it can recover it.
+pub spec fn is_listed_as_recovered(done: [Step], volume: Size, map: ValveMap) -> Bool {
   last = done.last() else return false
   volume < map.volumes.size and last.recovered.has(map.volumes[volume])
 }
@@ -115,7 +118,7 @@ pub spec fn recovers_validly(done: [Step], map: ValveMap) -> Bool {
 }
 
 pub spec fn is_badly_recovered(done: [Step], volume: Size, map: ValveMap) -> Bool {
-  is_recovered(done, volume, map)
+  is_listed_as_recovered(done, volume, map)
     and not (pumps_safely(done, map) and can_recover(done, volume, map))
 }
 
@@ -132,7 +135,7 @@ pub spec fn pumps_safely(done: [Step], map: ValveMap) -> Bool {
       }
     })
     and every other in 0..map.volumes.size {
-      if is_on_tank_side(done, other, map) and not is_recovered(done, other, map) {
+      if is_on_tank_side(done, other, map) and not is_listed_as_recovered(done, other, map) {
         is_joined_after(done, map.mixture_tank, other, map)
       }
     }
@@ -151,7 +154,9 @@ pub spec fn can_recover(done: [Step], volume: Size, map: ValveMap) -> Bool {
     and is_on_tank_side(done, volume, map)
     and every other in 0..map.volumes.size {
       if is_joined_after(done, other, volume, map) {
-        other != map.mixture_tank and other != map.still and is_recovered(done, other, map)
+        other != map.mixture_tank
+          and other != map.still
+          and is_listed_as_recovered(done, other, map)
       }
     }
 }

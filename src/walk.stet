@@ -7,8 +7,8 @@ import ./recipe { Step }
 import ./recovery { BadRecovery }
 import ./safety {
   heats_early, holds_after, is_badly_recovered, is_heater_on_after, is_joined_after,
-  is_last_step_safe, is_open_after, is_reached_during, is_recovered, is_safe_through, is_tight,
-  keeps_mixture, last_filled_at, leaks_after, may_be_joined_during, may_be_open_during,
+  is_last_step_safe, is_listed_as_recovered, is_open_after, is_reached_during, is_safe_through,
+  is_tight, keeps_mixture, last_filled_at, leaks_after, may_be_joined_during, may_be_open_during,
   may_leak_during, may_vent_during, names_known_valves, names_known_volumes, no_leak_is_missed,
   recovers_validly, stays_put, vents_mixture,
 }
@@ -91,11 +91,12 @@ pub fn Plant.do_last_step(edit self, map: ValveMap, done: [Step]) -> Danger? {
   open_at_once.add_all(valve_states.pulsed_valves(map, step))
   proof spreading_agrees(@holding, open_at_once, done, map)
 
-  // The tank and the still always hold mixture, so any leak from them is found here too.
-  if paths.find_chain(map, open_at_once, @holding, map.pump_exhaust) is some(trapped) {
+  // This finds any kind of leak, since the tank and the still always hold mixture. It's trapped
+  // mixture only if there's no leak from either of those.
+  if paths.find_chain(map, open_at_once, @holding, map.pump_exhaust) is some(way_out) {
     if find_leak(map, @open) is some(chain) { return :leak(chain) }
     if find_leak(map, open_at_once) is some(chain) { return :changeover(chain) }
-    return :trapped(trapped, @filled_at[trapped.volumes[0]])
+    return :trapped(way_out, @filled_at[way_out.volumes[0]])
   }
 
   proof no_leak_is_missed(done, map)
@@ -116,7 +117,7 @@ pub fn Plant.do_last_step(edit self, map: ValveMap, done: [Step]) -> Danger? {
     @holding.has(volume) == holds_after(done, volume, map)
   } by {
     prove reached.has(volume) == is_reached_during(done, volume, map)
-    prove recovered.has(volume) == is_recovered(done, volume, map)
+    prove recovered.has(volume) == is_listed_as_recovered(done, volume, map)
     prove not is_badly_recovered(done, volume, map)
   }
 

@@ -52,7 +52,10 @@ proof fn recovery_agrees(
   map: ValveMap,
 ) {
   require not done.is_empty()
-  require every volume: Size { listed.has(volume) == is_recovered(done, volume, map) }
+  require every volume: Size {
+    listed.has(volume) == is_listed_as_recovered(done, volume, map)
+  }
+
   require every number, valve in map.valves {
     before.has(number) == is_open_after(done[..done.size - 1], valve.name)
       and during.has(number) == may_be_open_during(done, valve.name)
@@ -61,8 +64,8 @@ proof fn recovery_agrees(
 
   claim every volume: Size {
     (listed.has(volume)
-        and not (recovery.is_pumping_safe(listed, map, before, during, after)
-          and recovery.is_recoverable(volume, listed, map, before, after)))
+        and not (recovery.pumps_safely_in_bits(listed, map, before, during, after)
+          and recovery.can_recover_in_bits(volume, listed, map, before, after)))
       == is_badly_recovered(done, volume, map)
   }
 
