@@ -64,6 +64,7 @@ pub fn ValveMap.has_volume(self, name: Name) -> Bool {
   @volume_numbers.has(name)
 }
 
+// The name has to be known to be in the map.
 pub fn ValveMap.volume_number(self, name: Name) -> Size {
   proved require @volumes.has(name)
   claim result < @volumes.size and @volumes[result] == name
@@ -112,9 +113,9 @@ fn from_file(file: MapFile) -> ValveMap {
     volume_numbers[name] = at
   }
 
-  mixture_tank = volume_number(file.volumes, file.mixture_tank)
-  still = volume_number(file.volumes, file.still)
-  pump_exhaust = volume_number(file.volumes, file.pump_exhaust)
+  mixture_tank = volume_number_or_refuse(file.volumes, file.mixture_tank)
+  still = volume_number_or_refuse(file.volumes, file.still)
+  pump_exhaust = volume_number_or_refuse(file.volumes, file.pump_exhaust)
   if mixture_tank == still or mixture_tank == pump_exhaust or still == pump_exhaust {
     fail Malformed {
       message: "mixture_tank, still and pump_exhaust must be three different volumes",
@@ -131,8 +132,8 @@ fn from_file(file: MapFile) -> ValveMap {
       fail Malformed { message: "the valve {entry.name} is listed twice" }
     }
 
-    a = volume_number(file.volumes, entry.joins[0])
-    b = volume_number(file.volumes, entry.joins[1])
+    a = volume_number_or_refuse(file.volumes, entry.joins[0])
+    b = volume_number_or_refuse(file.volumes, entry.joins[1])
     if a == b {
       fail Malformed { message: "the valve {entry.name} joins a volume to itself" }
     }
@@ -187,7 +188,7 @@ spec fn lists_valves_by_volume(
 }
 
 // Volumes have to be declared, or a misspelled one would be a dead end that hides a real path.
-fn volume_number(volumes: [Name], name: Name) -> Size {
+fn volume_number_or_refuse(volumes: [Name], name: Name) -> Size {
   volumes.find(name) else fail Malformed { message: "{name} isn't one of its volumes" }
 }
 
