@@ -8,13 +8,10 @@ import server/http { Anyone, Request, Response }
 import server/rate
 import server/verbs { Verbs }
 import ./archive
-import ./documents { Name }
-import ./paths { Chain }
-import ./recipe
-import ./review { Rejection, Verdict }
+import ./refusals { UnknownValvesReply, UnknownVolumesReply, UnsafeReply, refusal_for }
+import ./review { Verdict }
 import ./sheet
 import ./state { database, Review }
-import ./valve_map { ValveMap }
 
 const max_upload_bytes = 2_000_000
 const time_to_give_up = 5s
@@ -154,6 +151,19 @@ fn upload(_: Anyone<Uploads>, request: Request, form: multipart.Form) -> Respons
   reply_to(request.compute(() => review.judge(recipe_file, map_file)))
 }
 
+fn file_in(form: multipart.Form, field: Literal) -> [u8] {
+  // It's the whole of that field's file, and is refused only if the form doesn't have just one.
+  claim if form.file(field) returns some(sent) {
+    succeeds and result == sent.content
+  } else {
+    fails
+  }
+
+  file = form.file(field)
+    else fail error.bad_request("the form needs a file called {field}", code: "missing_file")
+  file.content
+}
+
 // An accepted upload is stored first.
 fn reply_to(verdict: Verdict) -> Response {
   // Only storing can fail, and an engineer is told "accepted" only once it's done.
@@ -198,140 +208,4 @@ fn reply_to(verdict: Verdict) -> Response {
   :accepted(accepted) = verdict else panic("any other verdict is refused")
   saved = archive.save(accepted)
   http.json_of(if saved.is_new { 201 } else { 200 }, review_reply(saved.id, saved.review))
-}
-
-// An upload is answered with this, and the sheet quotes its body.
-data Refusal { status: u16, body: json.RawJson }
-
-fn refusal_for(verdict: Verdict) -> Refusal? {
-  claim (result is none) == (verdict is :accepted(_))
-
-  match verdict {
-    :accepted(_) => none
-    :rejected(rejection) => refuse(422, unsafe_reply(rejection))
-    :unknown_valves(valves) => {
-      message = "The recipe names valves that aren't in the valve map."
-      refuse(422, UnknownValvesReply { error: "unknown_valves", message, valves })
-    }
-    :unknown_volumes(volumes) => {
-      message = "The recipe recovers volumes that aren't in the valve map."
-      refuse(422, UnknownVolumesReply { error: "unknown_volumes", message, volumes })
-    }
-    :bad_recipe(message) => refuse(400, MalformedReply { error: "bad_recipe", message })
-    :bad_valve_map(message) => refuse(400, MalformedReply { error: "bad_valve_map", message })
-  }
-}
-
-fn file_in(form: multipart.Form, field: Literal) -> [u8] {
-  // It's the whole of that field's file, and is refused only if the form doesn't have just one.
-  claim if form.file(field) returns some(sent) {
-    succeeds and result == sent.content
-  } else {
-    fails
-  }
-
-  file = form.file(field)
-    else fail error.bad_request("the form needs a file called {field}", code: "missing_file")
-  file.content
-}
-
-// A refusal's body begins with the same two fields as the server's other errors.
-fn refuse<T: Json>(status: u16, body: T) -> Refusal {
-  claim result.status == status and result.body.text() == json.encode(body)
-
-  Refusal { status, body: json.encode_raw(body) }
-}
-
-data MalformedReply is Json { error: Text, message: Text }
-data UnknownValvesReply is Json { error: Text, message: Text, valves: List<Name> }
-data UnknownVolumesReply is Json { error: Text, message: Text, volumes: List<Name> }
-
-data UnsafeReply is Json {
-  error: Text,
-  message: Text,
-  step: Int,
-  valves: List<Name> = [],
-  volumes: List<Name> = [],
-  filled_at: Int? = none,
-}
-
-// Whether the reply has the hazard's step, and the map's names for its chain, in order.
-spec fn UnsafeReply.reports(self, rejection: Rejection) -> Bool {
-  @step == rejection.hazard.step and match rejection.hazard.danger {
-    :leak(chain) => @error == "mixture_to_exhaust" and @names(chain, rejection.map)
-    :changeover(chain) => @error == "unsafe_changeover" and @names(chain, rejection.map)
-    :trapped(chain, filled_at) =>
-      @error == "trapped_mixture" and @names(chain, rejection.map) and @filled_at == filled_at
-    :bad_recovery(bad) =>
-      @error == "bad_recovery" and @names(Chain { volumes: bad.volumes, valves: [] }, rejection.map)
-    :early_heater => @error == "early_heater" and @valves.is_empty() and @volumes.is_empty()
-  }
-}
-
-spec fn UnsafeReply.names(self, chain: Chain, map: ValveMap) -> Bool {
-  @valves.size == chain.valves.size
-    and @volumes.size == chain.volumes.size
-    and (every at, valve in chain.valves { @valves[at] == map.valves[valve].name })
-    and every at, volume in chain.volumes { @volumes[at] == map.volumes[volume] }
-}
-
-fn unsafe_reply(rejection: Rejection) -> UnsafeReply {
-  claim never panics
-  claim result.reports(rejection)
-
-  (map, step) = (rejection.map, rejection.hazard.step)
-  match rejection.hazard.danger {
-    :leak(chain) | :changeover(chain) | :trapped(chain, _) => {
-      valves = chain.valves.map(valve => map.valves[valve].name)
-      volumes = chain.volumes.map(volume => map.volumes[volume])
-      path = "{volumes[0]} to the pump exhaust through {valves.join(", ")}"
-      if rejection.hazard.danger is :trapped(_, filled_at) {
-        message = "Step {step} can open {path}, and {volumes[0]} has held mixture since step "
-          + "{filled_at}. Recover it first."
-        UnsafeReply { error: "trapped_mixture", message, step, valves, volumes, filled_at }
-      } else if rejection.hazard.danger is :leak(_) {
-        message = "Step {step} opens {path}."
-        UnsafeReply { error: "mixture_to_exhaust", message, step, valves, volumes }
-      } else {
-        message =
-          "Step {step} can open {path} while its valves move. Close first, in a step of its own."
-        UnsafeReply { error: "unsafe_changeover", message, step, valves, volumes }
-      }
-    }
-    :bad_recovery(bad) => {
-      volumes = bad.volumes.map(volume => map.volumes[volume])
-      fault: Text = match bad.fault {
-        :pumps_still => "anything, since {map.volumes[map.still]} has an open path to the tank "
-          + "when the step begins"
-        :opens_valve(valve) => "anything, since it opens or pulses {map.valves[valve].name}, "
-          + "which has an end on the tank's side"
-        :strands_volume(other) => "anything, since it shuts {map.volumes[other]} off from the tank "
-          + "without recovering it"
-        :tank_or_still => "{volumes[0]}, which always holds mixture"
-        :no_path_to_tank => "{volumes[0]}, which has no open path to the tank when the step begins"
-        :left_open(other) =>
-          "{volumes[0]}, which has an open path to {map.volumes[other]} once the step is done"
-      }
-
-      message = "Step {step} can't recover {fault}."
-      UnsafeReply { error: "bad_recovery", message, step, volumes }
-    }
-    :early_heater => {
-      message = "Step {step} heats the still before condensation is recorded as complete."
-      UnsafeReply { error: "early_heater", message, step }
-    }
-  }
-}
-
-// Nobody is sent to look at a step that doesn't exist, or to close a valve that no step up to that
-// one opened or pulsed. This is worded in the recipe's own names, to check the numbers in between.
-pub proof fn blames_only_opened_valves(recipe_file: [u8], map_file: [u8], name: Name) {
-  claim if review.judge(recipe_file, map_file) is :rejected(rejection) {
-    steps = recipe.parse(recipe_file).steps
-    reply = unsafe_reply(rejection)
-    1 <= reply.step <= steps.size
-      and if reply.valves.has(name) {
-        steps[..reply.step].any(step => step.open.has(name) or step.pulse.has(name))
-      }
-  }
 }
