@@ -5,6 +5,7 @@ import json { Json }
 import ./documents { Name }
 import ./paths { Chain }
 import ./recipe
+import ./recovery { BadRecovery }
 import ./review { Rejection, Verdict }
 import ./valve_map { ValveMap }
 
@@ -56,40 +57,31 @@ fn unsafe_reply(rejection: Rejection) -> UnsafeReply {
 
   (map, step) = (rejection.map, rejection.hazard.step)
   match rejection.hazard.danger {
-    :leak(chain) | :changeover(chain) | :trapped(chain, _) => {
-      valves = chain.valves.map(valve => map.valves[valve].name)
-      volumes = chain.volumes.map(volume => map.volumes[volume])
-      path = "{volumes[0]} to the pump exhaust through {valves.join(", ")}"
-      if rejection.hazard.danger is :trapped(_, filled_at) {
-        message = "Step {step} can open {path}, and {volumes[0]} has held mixture since step "
-          + "{filled_at}. Recover it first."
-        UnsafeReply { error: "trapped_mixture", message, step, valves, volumes, filled_at }
-      } else if rejection.hazard.danger is :leak(_) {
-        message = "Step {step} opens {path}."
-        UnsafeReply { error: "mixture_to_exhaust", message, step, valves, volumes }
-      } else {
-        message =
-          "Step {step} can open {path} while its valves move. Close first, in a step of its own."
-        UnsafeReply { error: "unsafe_changeover", message, step, valves, volumes }
-      }
+    :leak(chain) => {
+      (valves, volumes) = names_along(chain, map)
+      message = "Step {step} opens {volumes[0]} to the pump exhaust through {valves.join(", ")}."
+      UnsafeReply { error: "mixture_to_exhaust", message, step, valves, volumes }
+    }
+    :changeover(chain) => {
+      (valves, volumes) = names_along(chain, map)
+      message = "Step {step} can open {volumes[0]} to the pump exhaust through {valves.join(", ")} "
+        + "while its valves move. Close first, in a step of its own."
+      UnsafeReply { error: "unsafe_changeover", message, step, valves, volumes }
+    }
+    :trapped(chain, filled_at) => {
+      (valves, volumes) = names_along(chain, map)
+      message = "Step {step} can open {volumes[0]} to the pump exhaust through {valves.join(", ")}"
+        + ", and {volumes[0]} has held mixture since step {filled_at}. Recover it first."
+      UnsafeReply { error: "trapped_mixture", message, step, valves, volumes, filled_at }
     }
     :bad_recovery(bad) => {
       volumes = bad.volumes.map(volume => map.volumes[volume])
-      fault: Text = match bad.fault {
-        :pumps_still => "anything, since {map.volumes[map.still]} has an open path to the tank "
-          + "when the step begins"
-        :opens_valve(valve) => "anything, since it opens or pulses {map.valves[valve].name}, "
-          + "which has an end on the tank's side"
-        :strands_volume(other) => "anything, since it shuts {map.volumes[other]} off from the tank "
-          + "without recovering it"
-        :tank_or_still => "{volumes[0]}, which always holds mixture"
-        :no_path_to_tank => "{volumes[0]}, which has no open path to the tank when the step begins"
-        :left_open(other) =>
-          "{volumes[0]}, which has an open path to {map.volumes[other]} once the step is done"
+      UnsafeReply {
+        error: "bad_recovery",
+        message: recovery_message(bad, step, map),
+        step,
+        volumes,
       }
-
-      message = "Step {step} can't recover {fault}."
-      UnsafeReply { error: "bad_recovery", message, step, volumes }
     }
     :early_heater => {
       message = "Step {step} heats the still before condensation is recorded as complete."
@@ -98,22 +90,51 @@ fn unsafe_reply(rejection: Rejection) -> UnsafeReply {
   }
 }
 
-// Whether the reply has the hazard's step, and the map's names for its chain, in order.
+// Returns the names of the chain's valves, and those of its volumes.
+fn names_along(chain: Chain, map: ValveMap) -> (List<Name>, List<Name>) {
+  valves = chain.valves.map(valve => map.valves[valve].name)
+  (valves, chain.volumes.map(volume => map.volumes[volume]))
+}
+
+fn recovery_message(bad: BadRecovery, step: Size, map: ValveMap) -> Text {
+  first = map.volumes[bad.volumes[0]]
+  match bad.fault {
+    :pumps_still => "Step {step} can't recover anything, since {map.volumes[map.still]} has an "
+      + "open path to the tank when the step begins."
+    :opens_valve(valve) => "Step {step} can't recover anything, since it opens or pulses "
+      + "{map.valves[valve].name}, which has an end on the tank's side."
+    :strands_volume(other) => "Step {step} can't recover anything, since it shuts "
+      + "{map.volumes[other]} off from the tank without recovering it."
+    :tank_or_still => "Step {step} can't recover {first}, which always holds mixture."
+    :no_path_to_tank =>
+      "Step {step} can't recover {first}, which has no open path to the tank when the step begins."
+    :left_open(other) => "Step {step} can't recover {first}, which has an open path to "
+      + "{map.volumes[other]} once the step is done."
+  }
+}
+
+// Whether the reply has the hazard's step, and the map's names for its valves and volumes, in
+// order.
 pub spec fn UnsafeReply.reports(self, rejection: Rejection) -> Bool {
+  map = rejection.map
   @step == rejection.hazard.step and match rejection.hazard.danger {
-    :leak(chain) => @error == "mixture_to_exhaust" and @names(chain, rejection.map)
-    :changeover(chain) => @error == "unsafe_changeover" and @names(chain, rejection.map)
+    :leak(chain) => @error == "mixture_to_exhaust" and @names_chain(chain, map)
+    :changeover(chain) => @error == "unsafe_changeover" and @names_chain(chain, map)
     :trapped(chain, filled_at) =>
-      @error == "trapped_mixture" and @names(chain, rejection.map) and @filled_at == filled_at
+      @error == "trapped_mixture" and @names_chain(chain, map) and @filled_at == filled_at
     :bad_recovery(bad) =>
-      @error == "bad_recovery" and @names(Chain { volumes: bad.volumes, valves: [] }, rejection.map)
+      @error == "bad_recovery" and @valves.is_empty() and @names_volumes(bad.volumes, map)
     :early_heater => @error == "early_heater" and @valves.is_empty() and @volumes.is_empty()
   }
 }
 
-spec fn UnsafeReply.names(self, chain: Chain, map: ValveMap) -> Bool {
-  @valves.size == chain.valves.size
-    and @volumes.size == chain.volumes.size
-    and (every at, valve in chain.valves { @valves[at] == map.valves[valve].name })
-    and every at, volume in chain.volumes { @volumes[at] == map.volumes[volume] }
+spec fn UnsafeReply.names_chain(self, chain: Chain, map: ValveMap) -> Bool {
+  @names_volumes(chain.volumes, map)
+    and @valves.size == chain.valves.size
+    and every at, valve in chain.valves { @valves[at] == map.valves[valve].name }
+}
+
+spec fn UnsafeReply.names_volumes(self, volumes: [Size], map: ValveMap) -> Bool {
+  @volumes.size == volumes.size
+    and every at, volume in volumes { @volumes[at] == map.volumes[volume] }
 }
