@@ -6,23 +6,24 @@ import ./valve_map { ValveMap }
 // Each volume that can't be recovered, once, in the step's order, and what's wrong.
 pub data BadRecovery { volumes: List<Size>, fault: Fault }
 
-pub type Fault =
-  // These are faults of the whole step, which then can't recover anything.
-  | pumps_still
-  | opens_valve(Size)
-  | strands_volume(Size)
+pub type Fault = whole_step(StepFault) | first_volume(VolumeFault)
 
-  // These are faults of the first volume. `left_open` has the nearest volume that it should have
-  // been shut off from.
-  | tank_or_still
-  | no_path_to_tank
-  | left_open(Size)
+// Why a step can't recover anything.
+pub type StepFault = pumps_still | opens_valve(Size) | strands_volume(Size)
+
+// Why one volume can't be recovered. `left_open` has the nearest volume that it should have been
+// shut off from.
+pub type VolumeFault = tank_or_still | no_path_to_tank | left_open(Size)
 
 pub spec fn BadRecovery.fits(self, map: ValveMap) -> Bool {
   not @volumes.is_empty()
     and (every volume in @volumes { volume < map.volumes.size })
-    and (if @fault is :opens_valve(valve) { valve < map.valves.size })
-    and if @fault is :strands_volume(other) | :left_open(other) { other < map.volumes.size }
+    and match @fault {
+      :whole_step(:opens_valve(valve)) => valve < map.valves.size
+      :whole_step(:strands_volume(other)) | :first_volume(:left_open(other)) =>
+        other < map.volumes.size
+      :whole_step(:pumps_still) | :first_volume(:tank_or_still | :no_path_to_tank) => true
+    }
 }
 
 // `before`, `during` and `after` are the valves that are open when the step begins, that may be
@@ -57,7 +58,7 @@ pub fn check(
 
   tank_side = paths.spread(map, before, BitSet.of([map.mixture_tank]))
   if pumping_fault(map, listed, tank_side, before, during, after) is some(fault) {
-    return BadRecovery { volumes: Set.of(listed).keys(), fault }
+    return BadRecovery { volumes: Set.of(listed).keys(), fault: :whole_step(fault) }
   }
 
   check_volumes(map, listed, tank_side, before, after)
@@ -87,9 +88,9 @@ fn check_volumes(
 
   joined_to_others = paths.spread(map, after, others)
   offending = listed.filter(volume => not tank_side.has(volume) or joined_to_others.has(volume))
-  first = try offending.first()
+  first = offending.first() else return none
 
-  fault: Fault = if first == map.mixture_tank or first == map.still {
+  fault: VolumeFault = if first == map.mixture_tank or first == map.still {
     :tank_or_still
   } else if not tank_side.has(first) {
     :no_path_to_tank
@@ -98,7 +99,7 @@ fn check_volumes(
     :left_open(chain.volumes[0])
   }
 
-  BadRecovery { volumes: Set.of(offending).keys(), fault }
+  BadRecovery { volumes: Set.of(offending).keys(), fault: :first_volume(fault) }
 }
 
 // The pump empties the whole of the tank's side, and then the valves move in any order. So nothing
@@ -110,7 +111,7 @@ fn pumping_fault(
   before: BitSet,
   during: BitSet,
   after: BitSet,
-) -> Fault? {
+) -> StepFault? {
   proved require every valve: Int {
     if during.has(valve) { 0 <= valve < map.valves.size }
   }
@@ -130,7 +131,9 @@ fn pumping_fault(
   var stranded = copy tank_side
   stranded.remove_all(BitSet.of(listed))
   stranded.remove_all(paths.spread(map, after, BitSet.of([map.mixture_tank])))
-  :strands_volume(try stranded.first_from(0))
+  if stranded.first_from(0) is some(volume) { return :strands_volume(volume) }
+
+  none
 }
 
 // The rules of recovery again. safety.stet defines them by a recipe's steps and names, for people

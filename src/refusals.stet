@@ -5,7 +5,7 @@ import json { Json }
 import ./documents { Name }
 import ./paths { Chain }
 import ./recipe
-import ./recovery { BadRecovery }
+import ./recovery { StepFault, VolumeFault }
 import ./review { Rejection, Verdict }
 import ./valve_map { ValveMap }
 
@@ -76,12 +76,12 @@ fn unsafe_reply(rejection: Rejection) -> UnsafeReply {
     }
     :bad_recovery(bad) => {
       volumes = bad.volumes.map(volume => map.volumes[volume])
-      UnsafeReply {
-        error: "bad_recovery",
-        message: recovery_message(bad, step, map),
-        step,
-        volumes,
+      message = match bad.fault {
+        :whole_step(fault) => step_fault_message(fault, step, map)
+        :first_volume(fault) => volume_fault_message(fault, volumes[0], step, map)
       }
+
+      UnsafeReply { error: "bad_recovery", message, step, volumes }
     }
     :early_heater => {
       message = "Step {step} heats the still before condensation is recorded as complete."
@@ -96,19 +96,23 @@ fn names_along(chain: Chain, map: ValveMap) -> (List<Name>, List<Name>) {
   (valves, chain.volumes.map(volume => map.volumes[volume]))
 }
 
-fn recovery_message(bad: BadRecovery, step: Size, map: ValveMap) -> Text {
-  first = map.volumes[bad.volumes[0]]
-  match bad.fault {
+fn step_fault_message(fault: StepFault, step: Size, map: ValveMap) -> Text {
+  match fault {
     :pumps_still => "Step {step} can't recover anything, since {map.volumes[map.still]} has an "
       + "open path to the tank when the step begins."
     :opens_valve(valve) => "Step {step} can't recover anything, since it opens or pulses "
       + "{map.valves[valve].name}, which has an end on the tank's side."
     :strands_volume(other) => "Step {step} can't recover anything, since it shuts "
       + "{map.volumes[other]} off from the tank without recovering it."
-    :tank_or_still => "Step {step} can't recover {first}, which always holds mixture."
+  }
+}
+
+fn volume_fault_message(fault: VolumeFault, volume: Name, step: Size, map: ValveMap) -> Text {
+  match fault {
+    :tank_or_still => "Step {step} can't recover {volume}, which always holds mixture."
     :no_path_to_tank =>
-      "Step {step} can't recover {first}, which has no open path to the tank when the step begins."
-    :left_open(other) => "Step {step} can't recover {first}, which has an open path to "
+      "Step {step} can't recover {volume}, which has no open path to the tank when the step begins."
+    :left_open(other) => "Step {step} can't recover {volume}, which has an open path to "
       + "{map.volumes[other]} once the step is done."
   }
 }
