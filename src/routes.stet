@@ -8,6 +8,7 @@ import server/http { Anyone, Request, Response }
 import server/rate
 import server/verbs { Verbs }
 import ./archive
+import ./file_search
 import ./refusals { UnknownValvesReply, UnknownVolumesReply, UnsafeReply, refusal_for }
 import ./review { Verdict }
 import ./sheet
@@ -74,7 +75,7 @@ fn show_steps(_: Anyone, request: Request, id: Str, query: StepsQuery) -> Respon
   // A busy server gives up with 503, just before the request's own time limit would make that
   // a 504.
   body = tasks.limit_waits(tasks.deadline_left() - time_to_give_up, () => {
-    files = archive.read_files(id)
+    files = file_search.read_files(id)
 
     // A page can have tens of megabytes of names, so it's also encoded here.
     request.compute(() => json.encode(steps_reply(files, query.from)))
@@ -83,7 +84,7 @@ fn show_steps(_: Anyone, request: Request, id: Str, query: StepsQuery) -> Respon
   http.json(200, body)
 }
 
-fn steps_reply(files: archive.Files, from: Size) -> StepsReply {
+fn steps_reply(files: file_search.Files, from: Size) -> StepsReply {
   proved require from >= 1
   claim result.steps == sheet.page(files.recipe, files.valve_map, from).rows
     and result.next == sheet.page(files.recipe, files.valve_map, from).next
