@@ -4,7 +4,7 @@ import exec
 import io
 import tasks
 import web
-import ./built_server { check, data_folder, plant, start }
+import ../test/built_server { check, plant, slow_data, start_behind_proxy, stop_cleanly }
 
 // A safe recipe that, with the map, takes this many bytes. Each number gives a different one.
 fn recipe_of(number: Int, pair_size: Size) -> Text {
@@ -13,20 +13,20 @@ fn recipe_of(number: Int, pair_size: Size) -> Text {
 }
 
 fn upload(api: web.Client, number: Int, pair_size: Size) -> web.Response {
-  built_server.upload(api, number, recipe_of(number, pair_size))
+  built_server.upload(api, recipe_of(number, pair_size), sender: number)
 }
 
 // Expects room for exactly `count` reviews of this size, and then the status `refusal`.
 fn fill(api: web.Client, count: Size, pair_size: Size, refusal: u16) {
-  io.remove_tree("{data_folder}")  // in case an earlier run failed
-  var server = start()
+  io.remove_tree("{slow_data}")  // in case an earlier run failed
+  var server = start_behind_proxy()
   began = Clock.monotonic()
   statuses = tasks.map_index(count, max_tasks: 8, number => upload(api, number, pair_size).status)
   check(statuses.all(status => status == 201), "there's room for every review")
   Console.print("{count} reviews of {pair_size} bytes took {Clock.monotonic() - began}")
 
   _ = exec.stop(server, :kill, 0s)
-  server = start()
+  server = start_behind_proxy()
   check(upload(api, count, 512).status == refusal, "even a small review is refused")
   for number in [0, count - 1] {
     again = upload(api, number, pair_size)
@@ -38,8 +38,8 @@ fn fill(api: web.Client, count: Size, pair_size: Size, refusal: u16) {
     check(api.get("/reviews/{id}/recipe").text() == recipe_of(number, pair_size), "it's whole")
   }
 
-  check(exec.stop(server, :term, 10s) is :exited(0), "the server stops cleanly")
-  io.remove_tree("{data_folder}")
+  stop_cleanly(server)
+  io.remove_tree("{slow_data}")
 }
 
 fn main() {

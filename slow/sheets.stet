@@ -1,25 +1,24 @@
 // Asks the built server for sheets in large stores, while files are sent again. README.md says how
 // to run it.
-import exec
 import io
 import tasks
 import web
-import ./built_server { check, data_folder, plant, start, upload }
+import ../test/built_server { check, plant, slow_data, start_behind_proxy, stop_cleanly, upload }
 
 const example_safe: Str = embed "../example/safe.json"
 const example_recovering: Str = embed "../example/recovering.json"
 
 fn with_new_store<E>(scene: fn() fails E) {
-  io.remove_tree("{data_folder}")  // in case an earlier run failed
-  server = start()
+  io.remove_tree("{slow_data}")  // in case an earlier run failed
+  server = start_behind_proxy()
   scene()
-  check(exec.stop(server, :term, 10s) is :exited(0), "the server stops cleanly")
-  io.remove_tree("{data_folder}")
+  stop_cleanly(server)
+  io.remove_tree("{slow_data}")
 }
 
 // Returns the new review's id.
 fn store(api: web.Client, recipe: Str, map: Str = plant, number: Int = 0) -> Text {
-  reply = upload(api, number, recipe, map)
+  reply = upload(api, recipe, map, sender: number)
   check(reply.status == 201, "the review is stored")
   reply.json().at("id").text()
 }
@@ -43,7 +42,7 @@ fn during_repeats<E>(api: web.Client, recipe: Str, pause: Duration, scene: fn() 
     var number = 0
     while not tasks.is_canceled() {
       number += 1
-      reply = tasks.uncanceled(60s, () => upload(api, number, recipe)) catch _ {
+      reply = tasks.uncanceled(60s, () => upload(api, recipe, sender: number)) catch _ {
         panic("it's sent")
       }
 
@@ -81,8 +80,8 @@ fn in_large_store(api: web.Client) {
 
 fn with_only_anothers_copy(api: web.Client) {
   id = store(api, example_safe)
-  for entry in io.list("{data_folder}/blobs") {
-    path: Path = "{data_folder}/blobs/{entry.name}"
+  for entry in io.list("{slow_data}/blobs") {
+    path: Path = "{slow_data}/blobs/{entry.name}"
     if entry.stat.kind is :file and io.read(path).starts_with(plant) { io.remove(path) }
   }
 

@@ -2,21 +2,12 @@
 // that an accepted one is still on the disk after a kill.
 import exec
 import json
-import multipart
-import settings
 import web
+import ./built_server { check, start, stop_cleanly, upload }
 
 const volume_count = 1_000
 const step_count = 10_000
 const upload_bytes = 2_000_000
-
-fn start() -> exec.Child {
-  program = settings.program("PROGRAM") else panic("PROGRAM isn't set")
-  options = exec.Start { output: :pipe, error: :inherit, overrides: exec.any_environment() }
-  :started(server) = exec.start(program, options) else panic("the server didn't start")
-  if Exec.stream(server, :output)?.next() is none { panic("the server didn't start") }
-  server
-}
 
 // One long line from the tank (0) to the exhaust (999), in which V1 guards the tank. The still (1)
 // hangs off the tank, behind V0.
@@ -96,40 +87,35 @@ fn sheet(api: web.Client, id: Str, from: Int) -> json.Doc {
   response.json()
 }
 
-fn upload(api: web.Client, recipe: Str, status: u16, map: Text = long_plant()) -> json.Doc {
-  form =
-    multipart.encode([:file("recipe", "r.json", "", recipe), :file("valve_map", "m.json", "", map)])
-  check(form.body.size > upload_bytes * 95 / 100, "the upload is near the limit")
-  request = web.Request { method: "POST", body: :bytes(form.content_type, form.body) }
+// Uploads files that are near the limit on size, expects this status, and returns the reply's body.
+fn reply_to(api: web.Client, recipe: Str, status: u16, map: Text = long_plant()) -> json.Doc {
+  size = recipe.size + map.size
+  check(size > upload_bytes * 95 / 100, "the upload is near the limit")
   began = Clock.monotonic()
-  :response(response) = api.send("/reviews", request) else panic("there was no response")
-  Console.print("{form.body.size} bytes got {response.status} in {Clock.monotonic() - began}")
+  response = upload(api, recipe, map)
+  Console.print("{size} bytes got {response.status} in {Clock.monotonic() - began}")
   check(response.status == status, "the status is right")
   response.json()
 }
 
-fn check(holds: Bool, what: Str) {
-  if not holds { panic("expected that {what}") }
-}
-
 fn main() {
-  url = settings.url("URL") else panic("URL isn't set")
-  var api = web.Client { site: web.site(url) }, server = start()
+  api = built_server.client()
+  var server = start()
 
   safe = long_recipe(`{"open": ["V0"]}`)
-  id = upload(api, safe, 201).at("id").text()
+  id = reply_to(api, safe, 201).at("id").text()
 
-  leak = upload(api, long_recipe(`{"open": ["V1"]}`), 422)
+  leak = reply_to(api, long_recipe(`{"open": ["V1"]}`), 422)
   check(leak.at("error").text() == "mixture_to_exhaust", "the line stays open")
   check(leak.at("step").int() == step_count, "the last step is the unsafe one")
   check(leak.at("valves").decode<List<Text>>().size == 998, "the chain is the whole line")
 
-  changeover = upload(api, long_recipe(`{"open": ["V1"], "close": ["V2"]}`), 422)
+  changeover = reply_to(api, long_recipe(`{"open": ["V1"], "close": ["V2"]}`), 422)
   check(changeover.at("error").text() == "unsafe_changeover", "the line is open only in passing")
   check(changeover.at("step").int() == step_count, "the last step is the unsafe one")
   check(changeover.at("valves").decode<List<Text>>().size == 998, "the chain is the whole line")
 
-  recovering = upload(api, recovering_recipe([`{"close": ["V1"]}`]), 201).at("id").text()
+  recovering = reply_to(api, recovering_recipe([`{"close": ["V1"]}`]), 201).at("id").text()
   last_page = sheet(api, recovering, step_count - 49).at("steps")
   check(last_page.item(47).at("recovered_volumes").json() == `["998"]`, "the recovery is shown")
   last = last_page.item(49)
@@ -138,49 +124,51 @@ fn main() {
 
   line = json.encode(List.filled_by(997, at => "{at + 2}"))
   emptying = recovering_recipe([opening(["V997"]), "\{\"close\": [\"V1\"], \"recovered\": {line}}"])
-  emptied = sheet(api, upload(api, emptying, 201).at("id").text(), step_count).at("steps").item(0)
+  emptied = sheet(api, reply_to(api, emptying, 201).at("id").text(), step_count).at("steps").item(0)
   check(emptied.at("recovered_volumes").json() == line, "every recovered volume is listed")
 
-  bad = upload(api, recovering_recipe(["\{\"recovered\": {line}}"]), 422)
+  bad = reply_to(api, recovering_recipe(["\{\"recovered\": {line}}"]), 422)
   check(bad.at("error").text() == "bad_recovery", "the line is still open to the tank")
   check(bad.at("volumes").json() == line, "every volume is listed")
 
-  trapped = upload(api, recovering_recipe([`{"close": ["V1"]}`, `{"open": ["V997", "V998"]}`]), 422)
+  trapped =
+    reply_to(api, recovering_recipe([`{"close": ["V1"]}`, `{"open": ["V997", "V998"]}`]), 422)
   check(trapped.at("error").text() == "trapped_mixture", "the line is vented once it's shut off")
   check(trapped.at("step").int() == step_count, "the last step is the unsafe one")
   check(trapped.at("filled_at").int() == 1, "the first step filled the line")
 
-  pulsing = upload(api, pulsing_recipe(`{"pulse": ["V0"]}`), 201).at("id").text()
+  pulsing = reply_to(api, pulsing_recipe(`{"pulse": ["V0"]}`), 201).at("id").text()
   first = sheet(api, pulsing, 1).at("steps").item(0)
   check(first.at("pulsed_valves").decode<List<Text>>().size == 998, "every pulse is listed")
   final = sheet(api, pulsing, step_count - 49).at("steps").item(49)
   check(final.at("pulsed_valves").json() == `["V0"]`, "the last step has just its own pulse")
 
-  burped = upload(api, pulsing_recipe(`{"pulse": ["V999"]}`), 422)
+  burped = reply_to(api, pulsing_recipe(`{"pulse": ["V999"]}`), 422)
   check(burped.at("error").text() == "trapped_mixture", "the pulses filled the line")
   check(burped.at("step").int() == step_count, "the last step is the unsafe one")
 
   (wide_recipe, wide_map) = wide_upload()
-  wide = sheet(api, upload(api, wide_recipe, 201, wide_map).at("id").text(), 1).at("steps").item(49)
+  wide =
+    sheet(api, reply_to(api, wide_recipe, 201, wide_map).at("id").text(), 1).at("steps").item(49)
   check(wide.at("open_valves").decode<List<Text>>().size == 815, "every open valve is listed")
 
   names = List.filled_by(205_000, at => "U{at}")
-  missing = upload(api, recipe_of([json.object().put("recovered", names).finish()]), 422)
+  missing = reply_to(api, recipe_of([json.object().put("recovered", names).finish()]), 422)
   check(missing.at("volumes").decode<List<Text>>() == names, "every unknown volume is listed")
 
-  unknown = upload(api, recipe_of([opening(names)]), 422)
+  unknown = reply_to(api, recipe_of([opening(names)]), 422)
   check(unknown.at("valves").decode<List<Text>>().size == 205_000, "every unknown name is listed")
 
-  unknown_pulses = upload(api, recipe_of([json.object().put("pulse", names).finish()]), 422)
+  unknown_pulses = reply_to(api, recipe_of([json.object().put("pulse", names).finish()]), 422)
   check(unknown_pulses.at("valves").decode<List<Text>>() == names, "every unknown pulse is listed")
 
   // This takes the most memory to read.
-  too_long = upload(api, recipe_of(List.filled(645_000, "\{}")), 400)
+  too_long = reply_to(api, recipe_of(List.filled(645_000, "\{}")), 400)
   check(too_long.at("error").text() == "bad_recipe", "it has too many steps")
 
   _ = exec.stop(server, :kill, 0s)
   server = start()
   check(api.get("/reviews/{id}/recipe").text() == safe, "the recipe is kept")
   check(api.get("/reviews/{id}/valve-map").text() == long_plant(), "the map is kept")
-  check(exec.stop(server, :term, 10s) is :exited(0), "the server stops cleanly")
+  stop_cleanly(server)
 }
