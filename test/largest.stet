@@ -98,30 +98,30 @@ fn reply_to(api: web.Client, recipe: Str, status: u16, map: Text = long_plant())
   response.json()
 }
 
-fn main() {
-  api = built_server.client()
-  var server = start()
-
-  safe = long_recipe(`{"open": ["V0"]}`)
-  id = reply_to(api, safe, 201).at("id").text()
-
+fn leak_in_last_step(api: web.Client) {
   leak = reply_to(api, long_recipe(`{"open": ["V1"]}`), 422)
   check(leak.at("error").text() == "mixture_to_exhaust", "the line stays open")
   check(leak.at("step").int() == step_count, "the last step is the unsafe one")
   check(leak.at("valves").decode<List<Text>>().size == 998, "the chain is the whole line")
+}
 
+fn changeover_in_last_step(api: web.Client) {
   changeover = reply_to(api, long_recipe(`{"open": ["V1"], "close": ["V2"]}`), 422)
   check(changeover.at("error").text() == "unsafe_changeover", "the line is open only in passing")
   check(changeover.at("step").int() == step_count, "the last step is the unsafe one")
   check(changeover.at("valves").decode<List<Text>>().size == 998, "the chain is the whole line")
+}
 
+fn recovery_in_every_other_step(api: web.Client) {
   recovering = reply_to(api, recovering_recipe([`{"close": ["V1"]}`]), 201).at("id").text()
   last_page = sheet(api, recovering, step_count - 49).at("steps")
   check(last_page.item(47).at("recovered_volumes").json() == `["998"]`, "the recovery is shown")
   last = last_page.item(49)
   check(last.at("step").int() == step_count, "the last page ends with the last step")
   check(last.at("holding_mixture").decode<List<Text>>().size == 999, "the whole line is full")
+}
 
+fn recovery_of_whole_line(api: web.Client) {
   line = json.encode(List.filled_by(997, at => "{at + 2}"))
   emptying = recovering_recipe([opening(["V997"]), "\{\"close\": [\"V1\"], \"recovered\": {line}}"])
   emptied = sheet(api, reply_to(api, emptying, 201).at("id").text(), step_count).at("steps").item(0)
@@ -130,13 +130,17 @@ fn main() {
   bad = reply_to(api, recovering_recipe(["\{\"recovered\": {line}}"]), 422)
   check(bad.at("error").text() == "bad_recovery", "the line is still open to the tank")
   check(bad.at("volumes").json() == line, "every volume is listed")
+}
 
+fn trapped_mixture_in_last_step(api: web.Client) {
   trapped =
     reply_to(api, recovering_recipe([`{"close": ["V1"]}`, `{"open": ["V997", "V998"]}`]), 422)
   check(trapped.at("error").text() == "trapped_mixture", "the line is vented once it's shut off")
   check(trapped.at("step").int() == step_count, "the last step is the unsafe one")
   check(trapped.at("filled_at").int() == 1, "the first step filled the line")
+}
 
+fn pulses_in_every_step(api: web.Client) {
   pulsing = reply_to(api, pulsing_recipe(`{"pulse": ["V0"]}`), 201).at("id").text()
   first = sheet(api, pulsing, 1).at("steps").item(0)
   check(first.at("pulsed_valves").decode<List<Text>>().size == 998, "every pulse is listed")
@@ -146,12 +150,16 @@ fn main() {
   burped = reply_to(api, pulsing_recipe(`{"pulse": ["V999"]}`), 422)
   check(burped.at("error").text() == "trapped_mixture", "the pulses filled the line")
   check(burped.at("step").int() == step_count, "the last step is the unsafe one")
+}
 
+fn widest_sheet(api: web.Client) {
   (wide_recipe, wide_map) = wide_upload()
   wide =
     sheet(api, reply_to(api, wide_recipe, 201, wide_map).at("id").text(), 1).at("steps").item(49)
   check(wide.at("open_valves").decode<List<Text>>().size == 815, "every open valve is listed")
+}
 
+fn most_unknown_names(api: web.Client) {
   names = List.filled_by(205_000, at => "U{at}")
   missing = reply_to(api, recipe_of([json.object().put("recovered", names).finish()]), 422)
   check(missing.at("volumes").decode<List<Text>>() == names, "every unknown volume is listed")
@@ -161,14 +169,37 @@ fn main() {
 
   unknown_pulses = reply_to(api, recipe_of([json.object().put("pulse", names).finish()]), 422)
   check(unknown_pulses.at("valves").decode<List<Text>>() == names, "every unknown pulse is listed")
+}
 
-  // This takes the most memory to read.
+// This takes the most memory to read.
+fn too_many_steps(api: web.Client) {
   too_long = reply_to(api, recipe_of(List.filled(645_000, "\{}")), 400)
   check(too_long.at("error").text() == "bad_recipe", "it has too many steps")
+}
+
+fn review_is_kept(api: web.Client, id: Str, recipe: Str) {
+  check(api.get("/reviews/{id}/recipe").text() == recipe, "the recipe is kept")
+  check(api.get("/reviews/{id}/valve-map").text() == long_plant(), "the map is kept")
+}
+
+fn main() {
+  api = built_server.client()
+  var server = start()
+  safe = long_recipe(`{"open": ["V0"]}`)
+  id = reply_to(api, safe, 201).at("id").text()
+
+  leak_in_last_step(api)
+  changeover_in_last_step(api)
+  recovery_in_every_other_step(api)
+  recovery_of_whole_line(api)
+  trapped_mixture_in_last_step(api)
+  pulses_in_every_step(api)
+  widest_sheet(api)
+  most_unknown_names(api)
+  too_many_steps(api)
 
   _ = exec.stop(server, :kill, 0s)
   server = start()
-  check(api.get("/reviews/{id}/recipe").text() == safe, "the recipe is kept")
-  check(api.get("/reviews/{id}/valve-map").text() == long_plant(), "the map is kept")
+  review_is_kept(api, id, safe)
   stop_cleanly(server)
 }
