@@ -9,11 +9,9 @@
 6. Nothing of a refused upload is kept. An accepted one gets 200 or 201 only once its files are safely stored, even if an earlier copy was lost. The one exception is a repeat on a full disk.
 7. A stored review and its two files never change or go missing, whatever is uploaded later, even a recipe with the same name. Operators' downloads and sheets come only from the very bytes that were reviewed.
 8. The operators' sheet shows the very state that the review judges, and never an unsafe step. Each of its pages has the refusal that the review's files would get today. It shows just the valves that each step pulses, the volumes that each step recovers, and the step that records condensation.
-9. In any store within the limits, and whatever is being uploaded, a sheet is served if the disk has intact copies of its files, even in other reviews. If the disk has none that it can read, and no upload of them is being stored meanwhile, the sheet gets 503 `file_lost`. A server that's too busy to make it within 25 s answers 503 `unavailable` instead, and never `file_lost`.
+9. In any store within README.md's limits, and whatever is being uploaded, a sheet is served if the disk has intact copies of its files, even in other reviews. If the disk has none that it can read, and no upload of them is being stored meanwhile, the sheet gets 503 `file_lost`. A server that's too busy to make it within 25 s answers 503 `unavailable` instead, and never `file_lost`.
 
 ## Other rules
-- A recipe needs at least one step, and a map can't list a volume or a valve twice, or name a volume that it doesn't list.
-- A step may list a volume in `recovered` twice, which is the same as once.
 - Other parts of the form, and the files' own names, are ignored, but a form may have only 1,000 parts, and its text fields have to be UTF-8.
 - Unknown valves are listed in the order of the steps, and within a step, those in `open`, then `close`, then `pulse`.
 - If a step can't recover anything for several reasons, its `message` gives the first in README.md's order, and names the first such valve or volume in the map.
@@ -21,5 +19,3 @@
 - The sheet treats an empty `note` as none.
 - Like every 503, `file_lost` comes with a `retry-after` header, though retrying doesn't help.
 - A repeat gives its files new ETags, so a download that's resumed across it gets the whole file again.
-- One address may upload 600 times in 10 minutes, counting those that are refused, and then gets 429.
-- The stored files may take 1 GiB in all, and there may be 50,000 reviews. An upload that would be accepted gets 403 past the first, and 507 past the second or on a full disk. A repeat that's accepted still gets 200, and other uploads still get their verdict.

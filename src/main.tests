@@ -36,7 +36,8 @@ test "the health check says ok" {
 
 test "the examples get the replies that README.md shows" {
   with_server(() => {
-    expect upload(example_safe).status() == 201
+    safe = upload(example_safe)
+    expect safe.status() == 201 and safe.text_at("id") == "7051473f1dea8c69218fec196d889bc6"
     expect upload(example_recovering).status() == 201
 
     leak = upload(example_leaky)
